@@ -1,0 +1,61 @@
+import ./helpers { at, crawl, game_after, hatchling, leap }
+
+fn facing(take brass: Snail, steel: Tile) -> Game {
+  Game.set_up(Seafloor.covered_in(crawl(:east)), brass, hatchling(steel, [crawl(:east)]))
+}
+
+test "a planned meal becomes a planned move five steps later" {
+  // The snail is stuck on the edge, and what it grazes there is its only way out.
+  position = facing(hatchling(at(-3, 0), [crawl(:west)]), at(3, 0))
+  rests = List.filled(5, at(-3, 0))
+  expect Plan.along(position, :brass, rests[..4]).moves() == [at(-3, 0)]
+  expect Plan.along(position, :brass, rests).moves() == [at(-2, 0)]
+}
+
+test "grazing a tile twice gives what has regrown there" {
+  position = facing(hatchling(at(-3, 0), [crawl(:west)]), at(3, 0))
+  plan = Plan.along(position, :brass, [at(-3, 0), at(-3, 0)])
+  expect plan.steps.map(step => step.meal) == [crawl(:east), crawl(:south_east)]
+}
+
+test "the rival blocks the first step, and no later one" {
+  position = facing(hatchling(at(-3, 0), [crawl(:east), leap(:east), crawl(:east)]), at(-1, 0))
+  expect Plan(position, :brass).moves() == [at(-2, 0)]
+  expect Plan.along(position, :brass, [at(-2, 0)]).moves() == [at(-1, 0)]
+}
+
+test "a route is cut at its first step that can't be taken" {
+  position = facing(hatchling(at(-3, 0), [crawl(:east)]), at(3, 0))
+  expect Plan.along(position, :brass, [at(-2, 0), at(1, 1), at(-1, 0)]).route() == [at(-2, 0)]
+}
+
+test "a plan stops at the end of the game" {
+  expect Plan(game_after(7, List.filled(34, u8(0))), :brass).completed().steps.size == 3
+}
+
+// Tries all 6,561 ways to pick one of three moves at each step.
+fn most_warm_steps(start: Plan) -> Int {
+  var most = 0
+  for code in 0..3.pow(horizon) {
+    var plan = copy start, rest = code
+    while not plan.is_full() {
+      expect plan.extend(plan.moves()[rest % 3 % plan.moves().size])
+      rest /= 3
+    }
+
+    most = max(most, plan.warm_steps())
+  }
+
+  most
+}
+
+test "no route is warmer than the suggested one" {
+  (seed, turns) = each((1, 0), (2, 6), (3, 12), (4, 20), (5, 30))
+  start = Plan(game_after(seed, List.filled(turns, u8(1))), :brass)
+  expect start.completed().warm_steps() == most_warm_steps(start)
+}
+
+test "a suggestion keeps the steps that were already planned" {
+  plan = Plan.along(Game(1), :brass, [at(-2, 0), at(-1, 0)]).completed()
+  expect plan.route()[..2] == [at(-2, 0), at(-1, 0)] and plan.steps.size == horizon
+}
