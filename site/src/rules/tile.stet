@@ -48,3 +48,8 @@ pub fn Tile.is_beside_vent(self) -> Bool {
 
   @steps_from_vent() == 1
 }
+
+// A row's letter, from A at the top, and the tile's place in that row, from 1 on the left.
+pub fn Tile.name(self) -> Text {
+  "{Char(u8('A') + u8(@r + radius))}{@q + radius + min(@r, 0) + 1}"
+}

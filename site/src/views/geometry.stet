@@ -1,0 +1,43 @@
+// Where things are drawn. Each picture has its own units, with the origin in its middle.
+import math { tau }
+
+import ../rules/shell { whorl }
+import ../rules/tile { Heading, Tile }
+
+pub data Point { x: F64, y: F64 }
+
+pub fn Point.text(self) -> Text { "{@x.to_fixed(1)} {@y.to_fixed(1)}" }
+
+// A tile is 100 units from its top corner to its bottom one.
+pub fn center_of(tile: Tile) -> Point {
+  Point { x: 86.6 * (F64(tile.q) + F64(tile.r) / 2.0), y: 75.0 * F64(tile.r) }
+}
+
+pub const hexagon = "M0-47 40.7-23.5V23.5L0 47-40.7 23.5V-23.5Z"
+
+// Clockwise from east, as SVG measures it.
+pub fn degrees(heading: Heading) -> Int { 60 * Int(heading) }
+
+// The shell is a logarithmic spiral, so every segment is the same shape, turned and shrunk by its
+// age. The segment that's about to grow has age 0, and is at the bottom.
+const growth_per_whorl = 1.7
+
+pub fn spiral_turn(age: Int) -> Int { age * 360 / whorl }
+
+pub fn spiral_scale(age: F64) -> F64 { growth_per_whorl.pow(-age / F64(whorl)) }
+
+// A point on the spiral. `reach` is 1 on the outer edge, and is less further in.
+pub fn spiral_point(age: F64, reach: F64) -> Point {
+  angle = -tau * age / F64(whorl)
+  distance = 100.0 * reach * spiral_scale(age)
+  Point { x: distance * angle.sin(), y: distance * angle.cos() }
+}
+
+// The outline of the segments from one age to another, including both.
+pub fn spiral_band(youngest: Int, oldest: Int) -> Text {
+  steps = 10 * (oldest - youngest + 1)
+  ages = List.filled_by(steps + 1, i => F64(youngest) - 0.5 + F64(i) / 10.0)
+  outer = ages.map(age => spiral_point(age, 1.0))
+  inner = ages.reversed().map(age => spiral_point(age, 1.0 / growth_per_whorl))
+  "M{(outer + inner).map(point => point.text()).join("L")}Z"
+}

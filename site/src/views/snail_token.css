@@ -1,0 +1,9 @@
+.snail { pointer-events: none; transition: transform 600ms ease-in-out }
+.figure { scale: 1.08; transition: scale 300ms }
+.faces-west { scale: -1.08 1.08 }
+.shadow { fill: black; opacity: 0.45 }
+.feelers { fill: none; stroke: var(--metal); stroke-width: 2.4; stroke-linecap: round }
+.flesh { fill: var(--metal); stroke: #0a1118; stroke-width: 1.2 }
+.scale { fill: color-mix(in srgb, var(--metal) 35%, #10161c); stroke: var(--metal); stroke-width: 0.9 }
+.casing { fill: color-mix(in srgb, var(--metal) 25%, #10161c); stroke: #0a1118; stroke-width: 16; stroke-linejoin: round; paint-order: stroke }
+.segment { fill: color-mix(in srgb, var(--ore) 45%, #141b22); stroke: var(--metal); stroke-width: 7; stroke-linejoin: round }
