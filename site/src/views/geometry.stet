@@ -41,3 +41,15 @@ pub fn spiral_band(youngest: Int, oldest: Int) -> Text {
   inner = ages.reversed().map(age => spiral_point(age, 1.0 / growth_per_whorl))
   "M{(outer + inner).map(point => point.text()).join("L")}Z"
 }
+
+// The fine ridges across a segment of age 0.
+pub fn growth_lines() -> Text {
+  var path = ""
+  for i in 1..8 {
+    age = F64(i) / 8.0 - 0.5
+    path.add("M{spiral_point(age, 1.0 / growth_per_whorl).text()}")
+    path.add("Q{spiral_point(age + 0.09, 0.8).text()} {spiral_point(age, 1.0).text()}")
+  }
+
+  path
+}
