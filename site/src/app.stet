@@ -1,25 +1,41 @@
-import ./rules/game { Game, Side }
+import ./rules/game { Side }
 import ./rules/plan { Plan }
+import ./session
 import ./views/board { Board }
+import ./views/choices { Choices }
+import ./views/controls { Controls }
 import ./views/panel { Panel }
-
-var game = Game(1)
+import ./views/status { Status }
 
 view Page() {
   <div class="page dark">
     <header><h1>"The Iron Shell Remembers"</h1></header>
     <main>
-      <div class="seafloor"><Board game={@game}/></div>
-      for side in Side.all {
-        <Panel
-          side={side}
-          player=""
-          snail={@game.snail(side)}
-          plan={Plan(@game, side)}
-          next_meal={none}
-          is_moving={@game.mover() == side}
-        ></Panel>
-      }
+      <div class="seafloor"><Status/><div class="frame"><Board/></div></div>
+      for side in Side.all { <Player side={side}/> }
+      <section class="planner" aria-label="Your plan"><Controls/></section>
     </main>
   </div>
+}
+
+view Player(side: Side) {
+  live is_planning = side == session.planner
+  live plan = if @is_planning { session.plan } else { Plan(session.game, side) }
+
+  <Panel
+    side={side}
+    player={player_name(side)}
+    snail={session.game.snail(side)}
+    plan={@plan}
+    next_meal={if @is_planning { session.eyed_meal } else { none }}
+    is_moving={session.game.mover() == side and not session.game.is_over()}
+  >
+    if @plan.snail.trail.size < game.turn_count { <Choices plan={@plan} side={side}/> }
+  </Panel>
+}
+
+fn player_name(side: Side) -> Str {
+  skill = session.record.skill
+    else return if side == :brass { "First player" } else { "Second player" }
+  if side == :brass { "You" } else { skill.label }
 }

@@ -1,17 +1,93 @@
-import test_tabs { css, open_tab }
+import test_tabs { css, wait }
+
+import ./page { advice, glowing, ground, label, open_game, plan_route, scores, take_step }
 
 with test_tabs
 
 test "the seafloor has 36 tiles, and a snail in each of two corners" {
-  tab = open_tab("/")
+  tab = open_game()
   expect tab.count(css(".tile")) == 36
-  expect tab.attribute(css(".snail.brass"), "aria-label") == "Brass, at D1"
-  expect tab.attribute(css(".snail.steel"), "aria-label") == "Steel, at D7"
+  expect label(tab, ".snail.brass") == "Brass, at D1"
+  expect label(tab, ".snail.steel") == "Steel, at D7"
 }
 
 test "a new shell has three marked segments, and four that come round on turns 2 to 5" {
-  tab = open_tab("/")
+  tab = open_game()
   expect tab.count(css(".panel.brass .segment.marked")) == 3
   expect tab.count(css(".panel.brass .segment.waiting")) == 4
   expect tab.texts(css(".panel.brass .due")) == ["turn 6", "turn 5", "turn 4", "turn 3", "turn 2"]
+}
+
+test "the glowing tiles and the buttons are where the marked segments lead" {
+  tab = open_game()
+  expect glowing(tab) == ["D2"]
+  expect tab.texts(css(".brass .choice")) == ["off the edge", "to D2", "to D2"]
+  plan_route(tab, ["D2"])
+  expect glowing(tab) == ["C1", "D3"]
+  plan_route(tab, ["D3"])
+  expect glowing(tab) == ["C2", "D2"]
+  expect tab.texts(css(".brass .choice")) == ["hits the vent", "to C2", "to D2"]
+}
+
+test "planning grows a ghost of the shell, but doesn't move or score" {
+  tab = open_game()
+  plan_route(tab, ["D2", "D3"])
+  expect label(tab, ".snail.brass:not(.imagined)") == "Brass, at D1"
+  expect label(tab, ".snail.imagined") == "Brass, planned at D3"
+  expect label(tab, ".leg.next") == "Turn 1: D1 to D2"
+  expect tab.count(css(".brass .segment.planned")) == 2
+  expect tab.count(css(".brass .pips .planned.warm")) == 1
+  expect scores(tab) == ["0", "0"]
+
+  tab.click("Back")
+  expect label(tab, ".snail.imagined") == "Brass, planned at D2"
+  tab.click("Clear")
+  expect tab.count(css(".segment.planned")) == 0
+  expect label(tab, "[data-tile=D2]") == "D2: crawl north-east"
+}
+
+test "a second click takes the step, the tile regrows, and Steel replies" {
+  tab = open_game()
+  plan_route(tab, ["D2"])
+  expect advice(tab) == "Pick D2 again to go there, or plan further."
+  tab.click(ground("D2"))
+  expect label(tab, ".snail.brass") == "Brass, at D2"
+  expect label(tab, "[data-tile=D2]") == "D2: crawl east"
+  expect advice(tab) == "Steel is thinking…"
+  wait(1s)
+  expect label(tab, ".snail.steel") == "Steel, at D6"
+  expect tab.texts(css(".prompt b")) == ["Turn 2 of 20"]
+}
+
+test "a plan is kept from turn to turn, and a turn beside the vent scores" {
+  tab = open_game()
+  plan_route(tab, ["D2", "D3"])
+  take_step(tab)
+  expect tab.is_visible("Go to D3") and scores(tab) == ["0", "0"]
+  tab.click("Go to D3")
+  expect scores(tab) == ["1", "0"]
+}
+
+test "pressing Go again while Steel thinks doesn't take a second step" {
+  tab = open_game()
+  plan_route(tab, ["D2", "D3"])
+  tab.double_click(css(".go"))
+  tab.click(ground("D3"))
+  expect label(tab, ".snail.brass:not(.imagined)") == "Brass, at D2"
+  expect label(tab, ".snail.steel") == "Steel, at D7"
+}
+
+test "a tile that's out of reach is refused, with the reason" {
+  tab = open_game()
+  tab.click(ground("C1"))
+  expect advice(tab) == "No marked segment can take you to C1."
+  expect tab.count(css(".leg")) == 0
+}
+
+test "pointing at a glowing tile previews its mineral at the lip" {
+  tab = open_game()
+  tab.hover(ground("D2"))
+  expect tab.count(css(".brass .next-meal .north_east")) == 1
+  tab.hover(ground("D3"))
+  expect tab.count(css(".next-meal")) == 0
 }

@@ -17,6 +17,10 @@ pub fn Mineral.leads_from(self, start: Tile) -> Tile? {
   Tile.at(start.q + @heading.q * @gait.tiles, start.r + @heading.r * @gait.tiles)
 }
 
+pub fn Mineral.leads_into_vent(self, start: Tile) -> Bool {
+  start.q + @heading.q * @gait.tiles == 0 and start.r + @heading.r * @gait.tiles == 0
+}
+
 // What the vent lays down where this mineral has been grazed.
 pub fn Mineral.regrown(self) -> Mineral { Mineral { heading: @heading.turned(1), gait: @gait } }
 

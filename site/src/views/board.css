@@ -6,9 +6,11 @@
 .ring-3 .ground { fill: #0d1b25; stroke: #1a2e3b }
 .name { fill: white; opacity: 0.35; font-size: 10px; text-anchor: middle }
 
-.deposit { transform: translateY(2px) scale(0.95); transition: transform 400ms, opacity 200ms }
+.deposit { pointer-events: none; transform: translateY(2px) scale(0.95); transition: transform 400ms, opacity 200ms }
 .ring-2 .deposit { opacity: 0.8 }
 .ring-3 .deposit { opacity: 0.6 }
+.open { cursor: pointer }
+.open .deposit { opacity: 1 }
 .covered .deposit { transform: translateY(34px) scale(0.46); opacity: 1 }
 .growth { animation: regrow 500ms ease-out }
 

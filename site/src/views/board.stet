@@ -1,37 +1,49 @@
-// The seafloor, with the vent and the snails on it.
-import ../rules/game { Game, Side }
-import ../rules/mineral { Mineral }
+// The seafloor, with the vent and the snails on it. Its minerals are as the plan would leave them.
+import ../rules/game { Side }
 import ../rules/tile { Tile, all_tiles }
+import ../session
 import ./gem { Gem }
 import ./geometry
+import ./route { Route }
 import ./snail_token { SnailToken }
 import ./vent { Vent }
 
-pub view Board(game: Game) {
+pub view Board() {
   <svg class="board" viewBox="-308 -278 616 556" role="group" aria-label="The seafloor">
-    for tile in all_tiles key tile {
-      <Ground
-        tile={tile}
-        mineral={game.floor.at(tile)}
-        is_covered={tile == game.brass.tile or tile == game.steel.tile}
-      />
-    }
+    for tile in all_tiles key tile { <Ground tile={tile}/> }
     <Vent/>
-    for side in Side.all { <SnailToken snail={game.snail(side)} side={side}/> }
+    for side in Side.all {
+      <SnailToken snail={session.game.snail(side)} side={side}/>
+    }
+    if not session.plan.steps.is_empty() {
+      <SnailToken snail={session.plan.snail} side={session.planner} is_ghost={true}/>
+    }
+    <Route/>
   </svg>
 }
 
-// A tile's mineral moves aside when a snail is on it, so that it can still be read.
-view Ground(tile: Tile, mineral: Mineral, is_covered: Bool) {
+// A click on a tile plans a step to it, and a second click takes that step if it's the only one.
+// The page's buttons do the same for someone who's using the keyboard.
+view Ground(tile: Tile) {
+  live mineral = session.plan.floor.at(tile)
+  live has_ghost = not session.plan.steps.is_empty() and tile == session.plan.snail.tile
+  live is_only_step = @has_ghost and session.plan.steps.size == 1
+  live has_snail = tile == session.game.brass.tile or tile == session.game.steel.tile
+
   <g
     class="tile ring-{tile.steps_from_vent()}"
-    class.covered={is_covered}
+    class.covered={@has_snail or @has_ghost}
+    class.open={@is_only_step or session.plan.moves().has(tile)}
+    data-tile={tile.name()}
     role="img"
-    aria-label="{tile.name()}: {mineral.movement()}"
+    aria-label="{tile.name()}: {@mineral.movement()}"
     transform="translate({geometry.center_of(tile).text()})"
+    on.click={if @is_only_step { session.go() } else { session.plan_step(tile) }}
+    on.pointerenter={session.eye(tile)}
+    on.pointerleave={session.eye(none)}
   >
     <path class="ground" d={geometry.hexagon}/>
     <text class="name" y="-29">{tile.name()}</text>
-    <g class="deposit"><g class="growth" key={mineral}><Gem mineral={mineral}/></g></g>
+    <g class="deposit"><g class="growth" key={@mineral}><Gem mineral={@mineral}/></g></g>
   </g>
 }

@@ -53,3 +53,31 @@ pub fn growth_lines() -> Text {
 
   path
 }
+
+pub data Arc { path: Text, middle: Point }
+
+// An arrow between two tiles. It bows to one side, so that it's clear of an arrow that comes back,
+// and a leap goes round the tile between. A rest is a small loop.
+pub fn arc(from: Tile, to: Tile) -> Arc {
+  (start, end) = (center_of(from), center_of(to))
+  if from == to {
+    loop_start = Point { x: start.x + 18.0, y: start.y - 26.0 }
+    return Arc {
+      path: "M{loop_start.text()}a17 17 0 1 1 17 20",
+      middle: Point { x: start.x + 46.0, y: start.y - 36.0 },
+    }
+  }
+
+  margin = 21.0 / (end.x - start.x).hypot(end.y - start.y)
+  (tail, tip) = (between(start, end, margin, 0.08), between(start, end, 1.0 - margin, 0.08))
+  Arc {
+    path: "M{tail.text()}Q{between(start, end, 0.5, 0.3).text()} {tip.text()}",
+    middle: between(start, end, 0.46, 0.19),
+  }
+}
+
+// The point that's `along` of the way from start to end, and `aside` of that distance to the left.
+fn between(start: Point, end: Point, along: F64, aside: F64) -> Point {
+  (dx, dy) = (end.x - start.x, end.y - start.y)
+  Point { x: start.x + dx * along + dy * aside, y: start.y + dy * along - dx * aside }
+}

@@ -1,4 +1,5 @@
 .snail { pointer-events: none; transition: transform 600ms ease-in-out }
+.imagined { opacity: 0.45; transition-duration: 250ms }
 .figure { scale: 1.08; transition: scale 300ms }
 .faces-west { scale: -1.08 1.08 }
 .shadow { fill: black; opacity: 0.45 }

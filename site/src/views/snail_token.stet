@@ -5,13 +5,15 @@ import ./geometry
 
 const segment_outline: Text = geometry.spiral_band(0, 0)
 
-pub view SnailToken(snail: Snail, side: Side) {
+// A ghost shows where a plan would leave the snail.
+pub view SnailToken(snail: Snail, side: Side, is_ghost: Bool = false) {
   center = geometry.center_of(snail.tile)
 
   <g
     class="snail {side.name}"
+    class.imagined={is_ghost}
     role="img"
-    aria-label="{side.label}, at {snail.tile.name()}"
+    aria-label="{side.label}, {if is_ghost { "planned at" } else { "at" }} {snail.tile.name()}"
     style.transform="translate({center.x}px, {center.y}px)"
   >
     // It faces the vent.

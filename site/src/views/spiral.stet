@@ -51,7 +51,7 @@ fn stage_of(shell: Shell, index: Size) -> Stage {
 view Segment(shell: Shell, index: Size, mineral: Mineral, is_planned: Bool) {
   age = shell.lip() - index
   stage = stage_of(shell, index)
-  gem_scale = if stage == :marked { 0.95 } else { 0.75 }
+  gem_scale = if stage == :marked { 0.88 } else { 0.75 }
   middle = geometry.spiral_point(0.0, 0.795)
 
   <g

@@ -1,0 +1,30 @@
+// Helpers for the page tests. Most use seafloor 1, where Brass hatches with these crawls, oldest
+// first: south-west, east, east, north-west, west, north-east, south-east.
+import test_tabs { BrowserTab, css, open_tab, wait }
+
+import ./rules/tile { all_tiles }
+
+pub fn open_game() -> BrowserTab { open_tab("/") }
+
+pub fn ground(name: Str) -> Text { css("[data-tile={name}]") }
+
+pub fn plan_route(tab: BrowserTab, names: [Str]) {
+  for name in names { tab.click(ground(name)) }
+}
+
+// Takes the plan's first step, and waits for the reply.
+pub fn take_step(tab: BrowserTab) {
+  tab.click(css(".go"))
+  wait(1s)
+}
+
+pub fn glowing(tab: BrowserTab) -> List<Text> {
+  all_tiles.map(tile => tile.name()).filter(name => tab.count(css("[data-target={name}]")) > 0)
+}
+
+// What a screen reader says for the element.
+pub fn label(tab: BrowserTab, selector: Str) -> Text { tab.name_of(css(selector)) }
+
+pub fn advice(tab: BrowserTab) -> Text { tab.texts(css(".prompt span")).join("") }
+
+pub fn scores(tab: BrowserTab) -> List<Text> { tab.texts(css(".score")) }

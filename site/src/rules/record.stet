@@ -1,0 +1,17 @@
+// A game written down. Everything else about it can be worked out again from this.
+import ./game { Game, Seed }
+import ./opponent { Skill }
+import ./tile { Tile }
+
+// `skill` is that of the computer, which plays Steel. It's none when two people play.
+pub data Record { seed: Seed, skill: Skill?, moves: List<Tile> = [] }
+
+// The game after the first `count` moves.
+pub fn Record.game_after(self, count: Size) -> Game {
+  var replayed = Game(@seed)
+  for tile in @moves[..count] {
+    if not replayed.play(tile) { panic("a record has only legal moves") }
+  }
+
+  replayed
+}

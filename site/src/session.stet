@@ -1,0 +1,84 @@
+// The game that's being played, and what each player has planned.
+import ./rules/game { Side }
+import ./rules/opponent
+import ./rules/plan { Plan }
+import ./rules/record { Record }
+import ./rules/tile { Tile }
+
+// This is long enough to watch one snail arrive before the other sets off.
+const thinking_time = 900ms
+
+// Something that the player should be told, until they next do anything.
+pub type Notice = out_of_reach(Tile) | plan_cut
+
+pub var record = Record { seed: 1, skill: :forager }
+pub var notice: Notice? = none
+
+// The tile that the pointer or the focus is on, whose mineral is previewed at the lip.
+pub var eyed: Tile? = none
+
+// Each side's planned route.
+var routes: [List<Tile>; 2] = [[], []]
+
+pub live game = @record.game_after(@record.moves.size)
+
+// The side whose plan is on show. Against the computer, that's always Brass.
+pub live planner: Side = if @record.skill is none { @game.mover() } else { :brass }
+pub live plan = Plan.along(@game, @planner, @routes[Int(@planner)])
+pub live is_computers_turn = not @game.is_over() and @game.mover() != @planner
+pub live can_go = not @is_computers_turn and not @plan.steps.is_empty()
+
+pub live eyed_meal = if @eyed is some(tile) and @plan.moves().has(tile) {
+  some(@plan.floor.at(tile))
+} else {
+  none
+}
+
+pub fn eye(tile: Tile?) { @eyed = tile }
+
+// Adds a step to the plan.
+pub fn plan_step(tile: Tile) {
+  if @plan.moves().has(tile) {
+    set_route(@plan.route() + [tile])
+  } else if not @plan.is_full() {
+    @notice = :out_of_reach(tile)
+  }
+}
+
+// Drops all but the first `count` steps of the plan.
+pub fn keep_steps(count: Int) { set_route(@plan.route()[..count.clamp(0, @plan.steps.size)]) }
+
+pub fn suggest() { set_route(@plan.completed().route()) }
+
+fn set_route(take route: List<Tile>) {
+  @routes[Int(@planner)] = route
+  @notice = none
+  @eyed = none
+}
+
+// Takes the plan's first step for real, and keeps the rest.
+pub fn go() {
+  if not @can_go { return }
+  route = @plan.route()
+  set_route(route[1..])
+  play(route[0])
+}
+
+fn play(tile: Tile) {
+  @record.moves.push(tile)
+
+  // This move may have blocked the next player's route, or turned a mineral that it relied on.
+  side = @game.mover()
+  route = Plan.along(@game, side, @routes[Int(side)]).route()
+  if route.size < @routes[Int(side)].size { @notice = :plan_cut }
+  @routes[Int(side)] = route
+}
+
+task reply {
+  run while @is_computers_turn
+  restart on @record
+
+  await sleep(thinking_time)
+  skill = @record.skill else return
+  play(opponent.weigh(@game, skill)[0].tile)
+}

@@ -1,0 +1,52 @@
+// The three marked segments as buttons, in the order that they have in the shell above.
+import icons { Icon }
+
+import ../rules/game { Side }
+import ../rules/mineral { Mineral }
+import ../rules/plan { Plan }
+import ../session
+import ./gem { GemIcon }
+
+pub view Choices(plan: Plan, side: Side) {
+  live is_active = side == session.planner and not plan.is_full()
+
+  <div class="choices" role="group" aria-label="{side.label}'s marked segments">
+    for i, mineral in plan.snail.shell.marked() key i {
+      landing = plan.snail.landing(mineral, plan.rival)
+      <button
+        class="plain choice {mineral.heading.name}"
+        class.blocked={landing is none}
+        disabled={not @is_active or landing is none}
+        on.click={if landing is some(tile) { session.plan_step(tile) }}
+        on.pointerenter={if @is_active { session.eye(landing) }}
+        on.pointerleave={session.eye(none)}
+        on.focus={session.eye(landing)}
+        on.blur={session.eye(none)}
+      >
+        <GemIcon mineral={mineral}/>
+        if landing is some(tile) {
+          <span class.warm={tile.is_beside_vent()}>
+            "to {tile.name()}"
+            if tile.is_beside_vent() { <Icon name={icons.flame}/> }
+          </span>
+        } else {
+          <span>{obstacle(plan, mineral, side)}</span>
+        }
+      </button>
+    }
+    if @is_active and plan.moves().has(plan.snail.tile) {
+      <button class="primary rest" on.click={session.plan_step(plan.snail.tile)}>
+        "Blocked: rest here"
+      </button>
+    }
+  </div>
+}
+
+fn obstacle(plan: Plan, mineral: Mineral, side: Side) -> Text {
+  if mineral.leads_into_vent(plan.snail.tile) { return "hits the vent" }
+  if mineral.leads_from(plan.snail.tile) is none {
+    "off the edge"
+  } else {
+    "hits {side.rival().label}"
+  }
+}

@@ -1,0 +1,44 @@
+// The plan, drawn on the seafloor: its steps so far, and the tiles where the next one can end.
+import ../rules/plan { Step }
+import ../rules/tile { Tile }
+import ../session
+import ./geometry
+
+pub view Route() {
+  <g class="route">
+    <marker id="arrowhead" viewBox="-5 -5 10 10" markerWidth="4" markerHeight="4" orient="auto">
+      <path class="arrowhead" d="M-4-4 4 0-4 4Z"/>
+    </marker>
+    for i, step in session.plan.steps { <Leg step={step} is_next={i == 0}/> }
+    for tile in session.plan.moves() key tile {
+      if tile != session.plan.snail.tile or session.plan.steps.size != 1 { <Target tile={tile}/> }
+    }
+  </g>
+}
+
+view Leg(step: Step, is_next: Bool) {
+  arc = geometry.arc(step.from, step.to)
+
+  <g
+    class="leg"
+    class.next={is_next}
+    role="img"
+    aria-label="Turn {step.turn}: {step.from.name()} to {step.to.name()}"
+  >
+    <path class="halo" d={arc.path}/>
+    <path class="line" d={arc.path} marker-end="url(#arrowhead)"/>
+    <g transform="translate({arc.middle.text()})">
+      <circle r="9.5"/><text dy="4">{step.turn}</text>
+    </g>
+  </g>
+}
+
+view Target(tile: Tile) {
+  <path
+    class="target"
+    data-target={tile.name()}
+    class.eyed={session.eyed == tile}
+    d={geometry.hexagon}
+    transform="translate({geometry.center_of(tile).text()})"
+  />
+}

@@ -1,0 +1,46 @@
+// One line that says whose turn it is, and what they can do.
+import ../rules/game { turn_count }
+import ../session
+
+pub view Status() {
+  live turn = min(session.game.steel.shell.turn(), turn_count)
+
+  <p class="prompt" role="status">
+    <b>"Turn {@turn} of {turn_count}"</b>
+    " "
+    <span class.warning={session.notice is not none}>{advice()}</span>
+  </p>
+}
+
+fn advice() -> Text {
+  plan = session.plan
+  if session.game.is_over() { return "The game is over." }
+  match session.notice {
+    some(:out_of_reach(tile)) => return "No marked segment can take you to {tile.name()}."
+    some(:plan_cut) => return "{session.planner.rival().label}'s move has cut your plan short."
+    none => {}
+  }
+
+  if session.is_computers_turn { return "Steel is thinking…" }
+  is_blocked = plan.moves().has(plan.snail.tile)
+  if plan.steps.is_empty() {
+    action = if is_blocked {
+      "you're blocked, so rest where you are."
+    } else {
+      "pick a glowing tile."
+    }
+
+    return "{session.planner.label}, {action}"
+  }
+
+  if plan.is_full() {
+    return "That's as far as you can plan. Take the first step when you like."
+  }
+
+  if is_blocked {
+    return "You'd be blocked there. Plan a rest, or take the first step."
+  }
+
+  if plan.steps.size > 1 { return "Plan further, or take the first step." }
+  "Pick {plan.snail.tile.name()} again to go there, or plan further."
+}
