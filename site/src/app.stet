@@ -1,3 +1,5 @@
+import widgets/tooltips
+
 import ./rules/game { Side }
 import ./rules/plan { Plan }
 import ./session
@@ -6,6 +8,7 @@ import ./views/choices { Choices }
 import ./views/controls { Controls }
 import ./views/panel { Panel }
 import ./views/status { Status }
+import ./views/timeline { Timeline }
 
 view Page() {
   <div class="page dark">
@@ -13,8 +16,9 @@ view Page() {
     <main>
       <div class="seafloor"><Status/><div class="frame"><Board/></div></div>
       for side in Side.all { <Player side={side}/> }
-      <section class="planner" aria-label="Your plan"><Controls/></section>
+      <section class="planner" aria-label="Your plan"><Timeline/><Controls/></section>
     </main>
+    <tooltips.Tooltips/>
   </div>
 }
 

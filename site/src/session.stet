@@ -48,6 +48,9 @@ pub fn plan_step(tile: Tile) {
 // Drops all but the first `count` steps of the plan.
 pub fn keep_steps(count: Int) { set_route(@plan.route()[..count.clamp(0, @plan.steps.size)]) }
 
+// The plan as it stands after its first `count` steps.
+pub fn plan_after(count: Size) -> Plan { Plan.along(@game, @planner, @plan.route()[..count]) }
+
 pub fn suggest() { set_route(@plan.completed().route()) }
 
 fn set_route(take route: List<Tile>) {

@@ -56,6 +56,19 @@ pub fn last_turn_of(index: Size) -> Int { index + 1 }
 // The turn that a snail with this shell takes next, counting from 1.
 pub fn Shell.turn(self) -> Int { @lip() - hatchling_size + 1 }
 
+// The positions of the segments that are marked on a turn, whether or not they've grown yet.
+pub fn marked_on(turn: Size) -> [Int; marked_count] {
+  require turn >= 1
+  claim every index: Size {
+    result.has(index) == (first_turn_of(index) <= turn <= last_turn_of(index))
+  }
+
+  [turn - 1, turn, turn + 1]
+}
+
+// The turn on which a segment is grazed. It's below 1 for those that the snail hatched with.
+pub fn grazed_on(index: Size) -> Int { index - hatchling_size + 1 }
+
 // The turns that the page promises for a segment are exactly those on which it's marked.
 pub proof fn comes_round_on_time(shell: Shell, index: Size) {
   claim shell.is_marked(index) == (first_turn_of(index) <= shell.turn() <= last_turn_of(index))
