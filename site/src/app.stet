@@ -6,6 +6,7 @@ import ./session
 import ./views/board { Board }
 import ./views/choices { Choices }
 import ./views/controls { Controls }
+import ./views/musings { MealNote, Reasoning }
 import ./views/panel { Panel }
 import ./views/status { Status }
 import ./views/timeline { Timeline }
@@ -35,6 +36,11 @@ view Player(side: Side) {
     is_moving={session.game.mover() == side and not session.game.is_over()}
   >
     if @plan.snail.trail.size < game.turn_count { <Choices plan={@plan} side={side}/> }
+    if side == :steel and session.record.skill is not none {
+      <Reasoning/>
+    } else if @is_planning and not session.game.is_over() {
+      <MealNote/>
+    }
   </Panel>
 }
 

@@ -21,6 +21,7 @@ pub var eyed: Tile? = none
 var routes: [List<Tile>; 2] = [[], []]
 
 pub live game = @record.game_after(@record.moves.size)
+pub live reasoning = @record.reasoning_after(@record.moves.size)
 
 // The side whose plan is on show. Against the computer, that's always Brass.
 pub live planner: Side = if @record.skill is none { @game.mover() } else { :brass }

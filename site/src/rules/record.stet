@@ -1,6 +1,6 @@
 // A game written down. Everything else about it can be worked out again from this.
 import ./game { Game, Seed }
-import ./opponent { Skill }
+import ./opponent { Appraisal, Skill }
 import ./tile { Tile }
 
 // `skill` is that of the computer, which plays Steel. It's none when two people play.
@@ -14,4 +14,11 @@ pub fn Record.game_after(self, count: Size) -> Game {
   }
 
   replayed
+}
+
+// How the computer weighed its last turn among the first `count` moves, with its choice first.
+pub fn Record.reasoning_after(self, count: Size) -> List<Appraisal> {
+  skill = @skill else return []
+  if count < 2 { return [] }
+  opponent.weigh(@game_after(count - count % 2 - 1), skill)
 }

@@ -31,19 +31,23 @@ view Ground(tile: Tile) {
   live has_snail = tile == session.game.brass.tile or tile == session.game.steel.tile
 
   <g
-    class="tile ring-{tile.steps_from_vent()}"
-    class.covered={@has_snail or @has_ghost}
-    class.open={@is_only_step or session.plan.moves().has(tile)}
-    data-tile={tile.name()}
-    role="img"
-    aria-label="{tile.name()}: {@mineral.movement()}"
-    transform="translate({geometry.center_of(tile).text()})"
+    role="presentation"
     on.click={if @is_only_step { session.go() } else { session.plan_step(tile) }}
     on.pointerenter={session.eye(tile)}
     on.pointerleave={session.eye(none)}
   >
-    <path class="ground" d={geometry.hexagon}/>
-    <text class="name" y="-29">{tile.name()}</text>
-    <g class="deposit"><g class="growth" key={@mineral}><Gem mineral={@mineral}/></g></g>
+    <g
+      class="tile ring-{tile.steps_from_vent()}"
+      class.covered={@has_snail or @has_ghost}
+      class.open={@is_only_step or session.plan.moves().has(tile)}
+      data-tile={tile.name()}
+      role="img"
+      aria-label="{tile.name()}: {@mineral.movement()}"
+      transform="translate({geometry.center_of(tile).text()})"
+    >
+      <path class="ground" d={geometry.hexagon}/>
+      <text class="name" y="-29">{tile.name()}</text>
+      <g class="deposit"><g class="growth" key={@mineral}><Gem mineral={@mineral}/></g></g>
+    </g>
   </g>
 }

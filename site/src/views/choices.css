@@ -7,3 +7,6 @@
 span { display: flex; align-items: center; gap: 0.15rem; white-space: nowrap }
 .warm { color: var(--warm); font-weight: 600 }
 .rest { position: absolute; inset: 0.3rem 15% auto }
+
+.caption { margin: -0.2rem 0 -0.25rem; color: var(--muted-foreground); font-size: 0.8rem; text-align: center }
+.imagined { color: var(--route) }

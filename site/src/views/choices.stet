@@ -10,6 +10,10 @@ import ./gem { GemIcon }
 pub view Choices(plan: Plan, side: Side) {
   live is_active = side == session.planner and not plan.is_full()
 
+  <p class="caption" class.imagined={not plan.steps.is_empty()}>
+    "Moves on turn {plan.snail.shell.turn()}"
+    if not plan.steps.is_empty() { ", if you follow the plan" }
+  </p>
   <div class="choices" role="group" aria-label="{side.label}'s marked segments">
     for i, mineral in plan.snail.shell.marked() key i {
       landing = plan.snail.landing(mineral, plan.rival)

@@ -1,0 +1,78 @@
+// What each player makes of a mineral: when it comes round, and for the computer, what it's worth.
+import ../rules/foresight { Season }
+import ../rules/mineral { Mineral }
+import ../rules/opponent { Appraisal }
+import ../session
+import ./gem { GemIcon }
+
+// The meal that the player is looking at, or else the last one in their plan.
+pub view MealNote() {
+  live lip = session.plan.snail.shell.lip()
+
+  <div class="musing meal-note">
+    if session.eyed_meal is some(meal) {
+      <Meal meal={meal} index={@lip}/>
+    } else if session.plan.steps.last() is some(step) {
+      <Meal meal={step.meal} index={@lip - 1}/>
+    } else {
+      <p class="muted">
+        "The three lit segments are your moves. What you graze joins the lip, and lights up five turns later."
+      </p>
+    }
+  </div>
+}
+
+view Meal(meal: Mineral, index: Int) {
+  <GemIcon mineral={meal}/>
+  <p>
+    "You'd graze {meal.ore()}, "
+    if foresight.season_of(index) is some(season) {
+      "and could "
+      <b>{meal.movement()}</b>
+      " on {turns(season)}."
+    } else {
+      "but the game ends before it comes round."
+    }
+  </p>
+}
+
+// The meals that the computer weighed on its last turn, beginning with the one that it chose.
+pub view Reasoning() {
+  <div class="musing reasoning">
+    if session.reasoning.first() is some(chosen) {
+      <p>
+        if chosen.season is some(season) {
+          "It weighed these meals by the warmth that they should bring on {turns(season)}:"
+        } else {
+          "No meal can come round in time now, so it values none of them."
+        }
+      </p>
+      <ul>
+        for i, appraisal in session.reasoning key i {
+          <Weighed appraisal={appraisal} is_chosen={i == 0}/>
+        }
+      </ul>
+    } else {
+      <p class="muted">
+        "Steel values a mineral by when it will come round, and where it can be by then."
+      </p>
+    }
+  </div>
+}
+
+view Weighed(appraisal: Appraisal, is_chosen: Bool) {
+  <li class.chosen={is_chosen}>
+    if is_chosen { <span class="sr-only">"Chosen: "</span> }
+    "{appraisal.tile.name()} "
+    <GemIcon mineral={appraisal.meal}/>
+    <b>" +{(F64(appraisal.worth) / F64(foresight.warm_turn)).to_fixed(1)}"</b>
+  </li>
+}
+
+fn turns(season: Season) -> Text {
+  if season.first == season.last {
+    "turn {season.first}"
+  } else {
+    "turns {season.first}–{season.last}"
+  }
+}

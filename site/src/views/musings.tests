@@ -1,0 +1,32 @@
+import test_tabs { css }
+
+import ../page { ground, label, open_game, plan_route, take_step }
+
+with test_tabs
+
+test "the note says when a meal would come round" {
+  tab = open_game()
+  tab.hover(ground("D2"))
+  expect tab.texts(css(".meal-note p"))
+    == ["You'd graze cinnabar, and could crawl north-east on turns 6–8."]
+
+  plan_route(tab, ["D2", "D3"])
+  expect tab.texts(css(".meal-note p"))
+    == ["You'd graze sulfur, and could crawl east on turns 7–9."]
+  expect tab.texts(css(".brass .caption")) == ["Moves on turn 3, if you follow the plan"]
+}
+
+test "Steel shows the meals that it weighed, with the one that it took first" {
+  tab = open_game()
+  plan_route(tab, ["D2", "D3"])
+  take_step(tab)
+  take_step(tab)
+  expect label(tab, ".snail.steel") == "Steel, at D5"
+  expect tab.texts(css(".reasoning p"))
+    == ["It weighed these meals by the warmth that they should bring on turns 7–9:"]
+  expect label(tab, ".reasoning .chosen .gem-icon") == "crawl south-east"
+
+  // Its best path is warm on turns 5, 7 and 8 without this meal, which makes 0.8 + 0.6 + 0.5. With
+  // it, the best is warm on turns 5, 6, 8 and 9, which makes 0.8 + 0.7 + 0.5 + 0.4.
+  expect tab.texts(css(".reasoning li")) == ["Chosen: D5 +0.5", "E6 +0.0"]
+}
