@@ -1,5 +1,10 @@
 .page { display: flex; flex-direction: column; gap: 0.6rem; min-height: max(100dvh, 43rem); padding: 0.6rem 1.1rem 1rem; background: radial-gradient(ellipse at 50% 42%, #10293a, #07141f 55%, #03090f) }
-h1 { margin: 0; font-size: 1.5rem }
+
+header { display: flex; align-items: center; gap: 0.5rem; width: 100%; max-width: 110rem; margin-inline: auto }
+hgroup { flex: 1; display: flex; flex-wrap: wrap; align-items: baseline; gap: 0 1rem; min-width: 0 }
+h1 { margin: 0; font-size: 1.6rem }
+hgroup p { margin: 0; color: #9db2c1 }
+.seed { color: var(--muted-foreground); font-size: 0.85rem; white-space: nowrap }
 
 main { flex: 1; display: grid; grid-template: "brass seafloor steel" 1fr "planner planner planner" auto / minmax(17rem, 1fr) 1.8fr minmax(17rem, 1fr); gap: 0.75rem; width: 100%; max-width: 110rem; margin-inline: auto }
 main > :global(.brass) { grid-area: brass }

@@ -7,18 +7,29 @@ import ./views/board { Board }
 import ./views/choices { Choices }
 import ./views/controls { Controls }
 import ./views/musings { MealNote, Reasoning }
+import ./views/new_game { NewGame }
 import ./views/panel { Panel }
 import ./views/status { Status }
 import ./views/timeline { Timeline }
 
 view Page() {
+  var is_setting_up = false
+
   <div class="page dark">
-    <header><h1>"The Iron Shell Remembers"</h1></header>
+    <header>
+      <hgroup>
+        <h1>"The Iron Shell Remembers"</h1>
+        <p>"Spend the most turns beside the vent. What you graze becomes your moves."</p>
+      </hgroup>
+      <span class="seed">"Seafloor {session.record.seed}"</span>
+      <button on.click={@is_setting_up = true}>"New game"</button>
+    </header>
     <main>
       <div class="seafloor"><Status/><div class="frame"><Board/></div></div>
       for side in Side.all { <Player side={side}/> }
       <section class="planner" aria-label="Your plan"><Timeline/><Controls/></section>
     </main>
+    if @is_setting_up { <NewGame on.close={@is_setting_up = false}/> }
     <tooltips.Tooltips/>
   </div>
 }

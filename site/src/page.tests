@@ -1,10 +1,21 @@
 // Helpers for the page tests. Most use seafloor 1, where Brass hatches with these crawls, oldest
 // first: south-west, east, east, north-west, west, north-east, south-east.
+import json
 import test_tabs { BrowserTab, css, open_tab, wait }
 
+import ./rules/record { Record }
 import ./rules/tile { all_tiles }
 
-pub fn open_game() -> BrowserTab { open_tab("/") }
+pub fn open_game() -> BrowserTab { open_record(Record { seed: 1, skill: :forager }) }
+
+pub fn open_record(record: Record) -> BrowserTab { open_saved(json.encode(record)) }
+
+pub fn open_saved(text: Str) -> BrowserTab {
+  tab = open_tab("/")
+  tab.store(:local, "game", text)
+  tab.reload()
+  tab
+}
 
 pub fn ground(name: Str) -> Text { css("[data-tile={name}]") }
 

@@ -1,6 +1,8 @@
 // The game that's being played, and what each player has planned.
-import ./rules/game { Side }
-import ./rules/opponent
+import storage
+
+import ./rules/game { Seed, Side, max_seed }
+import ./rules/opponent { Skill }
 import ./rules/plan { Plan }
 import ./rules/record { Record }
 import ./rules/tile { Tile }
@@ -11,7 +13,10 @@ const thinking_time = 900ms
 // Something that the player should be told, until they next do anything.
 pub type Notice = out_of_reach(Tile) | plan_cut
 
-pub var record = Record { seed: 1, skill: :forager }
+// Each tab plays its own game, and the one that was played last is kept for the next visit.
+live saved = storage.slot<Record?>("game", none)
+
+pub var record = resumed(@saved.value)
 pub var notice: Notice? = none
 
 // The tile that the pointer or the focus is on, whose mineral is previewed at the lip.
@@ -33,6 +38,21 @@ pub live eyed_meal = if @eyed is some(tile) and @plan.moves().has(tile) {
   some(@plan.floor.at(tile))
 } else {
   none
+}
+
+fn resumed(last: Record?) -> Record {
+  if last is some(kept) and kept.is_legal() { return kept }
+  Record { seed: random_seed(), skill: :hatchling }
+}
+
+pub fn random_seed() -> Seed { 1 + Random.below(max_seed) }
+
+pub fn start(seed: Seed, skill: Skill?) {
+  @record = Record { seed, skill }
+  @saved.set(@record)
+  @routes = [[], []]
+  @notice = none
+  @eyed = none
 }
 
 pub fn eye(tile: Tile?) { @eyed = tile }
@@ -70,6 +90,7 @@ pub fn go() {
 
 fn play(tile: Tile) {
   @record.moves.push(tile)
+  @saved.set(@record)
 
   // This move may have blocked the next player's route, or turned a mineral that it relied on.
   side = @game.mover()

@@ -22,7 +22,8 @@ pub fn Side.rival(self) -> Side {
 pub type Outcome = won(Side) | tied
 
 // The number of a seafloor, which is short enough to tell a friend.
-pub type Seed = Int where 1 <= it <= 9999, "Choose a number from 1 to 9999."
+pub type Seed = Int where 1 <= it <= max_seed, "Choose a number from 1 to 9999."
+pub const max_seed = 9999
 
 pub type Game { pub readonly floor: Seafloor, pub readonly brass: Snail, pub readonly steel: Snail }
   // The snails never share a tile.

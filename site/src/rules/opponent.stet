@@ -1,5 +1,6 @@
 // The computer's play. It tries out the next few turns of both snails, and judges where they end up
 // by the score and by the outlook of each shell.
+import json { Json }
 import random
 
 import ./foresight { Season, outlook, warm_turn }
@@ -13,6 +14,8 @@ pub table Skill | label: Str  | depth: Int | haze: Int {
   forager       | "Forager"   | 2          | 30
   ancient       | "Ancient"   | 8          | 0
 }
+
+Skill is Json
 
 // What the opponent made of one move. `merit` is for the whole move, and `worth` for its meal
 // alone.

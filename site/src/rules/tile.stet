@@ -1,4 +1,5 @@
 // The seafloor is a hexagon of hexagonal tiles, with the vent in the middle.
+import json { Json }
 
 pub const radius = 3
 
@@ -19,6 +20,7 @@ pub type Coordinate = Int where -radius <= it <= radius
 
 // The vent isn't a Tile, and nor is anything past the edge, so no snail can be in either.
 pub data Tile { q: Coordinate, r: Coordinate } where is_tile(q, r)
+Tile is Json
 
 fn is_tile(q: Coordinate, r: Coordinate) -> Bool { (q != 0 or r != 0) and (q + r).abs() <= radius }
 

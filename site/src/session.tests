@@ -1,0 +1,86 @@
+import test_tabs { css, open_tab, wait }
+
+import ./page {
+  advice, glowing, label, open_game, open_record, open_saved, plan_route, scores, take_step,
+}
+
+with test_tabs
+
+test "a first visit starts against the Hatchling" {
+  tab = open_tab("/")
+  expect tab.texts(css(".panel h2")) == ["Brass You", "Steel Hatchling"]
+}
+
+test "a game survives a reload, even while Steel is thinking" {
+  tab = open_game()
+  plan_route(tab, ["D2", "D3"])
+  take_step(tab)
+  tab.click("Go to D3")
+  tab.reload()
+  expect scores(tab) == ["1", "0"]
+  wait(1s)
+  expect scores(tab) == ["1", "1"] and label(tab, ".snail.steel") == "Steel, at D5"
+}
+
+test "a damaged or illegal save gives a new game" {
+  tab = open_saved(
+    each(
+      "nonsense",
+      `{"seed":0}`,
+      `{"seed":1,"moves":[{"q":0,"r":0}]}`,
+      `{"seed":1,"moves":[{"q":-1,"r":0}]}`,
+    )
+  )
+  expect label(tab, ".snail.brass") == "Brass, at D1"
+  expect tab.texts(css(".prompt b")) == ["Turn 1 of 20"]
+}
+
+test "the game goes on when it can't be saved" {
+  tab = open_game()
+  tab.set_storage_full(true)
+  plan_route(tab, ["D2", "D3"])
+  take_step(tab)
+  take_step(tab)
+  expect scores(tab) == ["1", "1"]
+}
+
+test "a move in another tab leaves this one's game alone" {
+  tab = open_game()
+  other = open_tab("/")
+  plan_route(other, ["D2", "D2"])
+  plan_route(tab, ["D2", "D2"])
+  wait(1s)
+  for each_tab in [tab, other] { expect each_tab.texts(css(".prompt b")) == ["Turn 2 of 20"] }
+}
+
+test "a new game drops the plan, and the reply that Steel was about to make" {
+  tab = open_game()
+  plan_route(tab, ["D2", "D3"])
+  tab.click("Go to D2")
+  tab.click("New game")
+  tab.click("Ancient")
+  tab.type("Seafloor", "42")
+  tab.click("Start")
+  wait(2s)
+  expect tab.is_visible("Seafloor 42") and tab.count(css(".leg")) == 0
+  expect label(tab, ".snail.steel") == "Steel, at D7"
+  expect tab.texts(css(".steel h2")) == ["Steel Ancient"]
+}
+
+test "a new game needs a seafloor that exists, and Cancel keeps the old game" {
+  tab = open_game()
+  tab.click("New game")
+  tab.type("Seafloor", each("", "0", "10000", "vent"))
+  expect tab.is_disabled("Start")
+  tab.click("Cancel")
+  expect tab.is_visible("Seafloor 1")
+}
+
+test "two people take turns, and each keeps a plan of their own" {
+  tab = open_record(Record { seed: 1, skill: none })
+  plan_route(tab, ["D2", "D3"])
+  take_step(tab)
+  expect advice(tab) == "Steel, pick a glowing tile." and glowing(tab) == ["D6"]
+  plan_route(tab, ["D6", "D6"])
+  expect tab.is_visible("Go to D3")
+}
