@@ -3,10 +3,20 @@
 import json
 import test_tabs { BrowserTab, css, open_tab, wait }
 
+import ./rules/game { Seed }
+import ./rules/opponent { Skill }
 import ./rules/record { Record }
 import ./rules/tile { all_tiles }
 
 pub fn open_game() -> BrowserTab { open_record(Record { seed: 1, skill: :forager }) }
+
+// `moves` has the names of tiles, with spaces between them.
+pub fn record_of(seed: Seed, skill: Skill?, moves: Str) -> Record {
+  tiles = moves.words()
+    .list()
+    .map(name => all_tiles.first_where(tile => tile.name() == name) else panic("no such tile"))
+  Record { seed, skill, moves: tiles }
+}
 
 pub fn open_record(record: Record) -> BrowserTab { open_saved(json.encode(record)) }
 

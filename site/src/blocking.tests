@@ -1,0 +1,34 @@
+// Page tests of what happens when a snail's way is barred.
+import test_tabs { css }
+
+import ./page { advice, glowing, ground, open_record, plan_route, record_of, scores }
+
+with test_tabs
+
+test "a snail that's blocked by the vent and its rival can rest, and scores for it" {
+  tab = open_record(record_of(4, :forager, "D2 D6 D3 C5 E3 B4 F3 C5 E4 D5"))
+  expect tab.texts(css(".brass .choice")) == ["hits the vent", "hits Steel", "hits the vent"]
+  expect advice(tab) == "Brass, you're blocked, so rest where you are."
+  expect glowing(tab) == ["E4"] and scores(tab) == ["3", "1"]
+
+  tab.click(each("Blocked: rest here", ground("E4")))
+  tab.click("Rest at E4")
+  expect scores(tab) == ["4", "1"]
+  expect tab.count(css(".panel.brass .segment")) == 13
+}
+
+test "a snail that can move isn't offered a rest" {
+  tab = open_record(record_of(4, :forager, "D2 D6"))
+  expect not tab.is_visible("Blocked: rest here")
+  tab.click(ground("D2"))
+  expect tab.count(css(".leg")) == 0
+}
+
+test "a plan is cut short when the rival takes its next tile" {
+  tab = open_record(record_of(1, none, "D2 D6 D3 D5 C2 D6 B2 E5 C3 D5"))
+  plan_route(tab, ["B3", "C4"])
+  tab.click("Go to B3")
+  plan_route(tab, ["C4", "C4"])
+  expect advice(tab) == "Steel's move has cut your plan short."
+  expect tab.count(css(".leg")) == 0 and not glowing(tab).has("C4")
+}
