@@ -6,10 +6,10 @@ h1 { margin: 0; font-size: 1.6rem }
 hgroup p { margin: 0; color: #9db2c1 }
 .seed { color: var(--muted-foreground); font-size: 0.85rem; white-space: nowrap }
 
-main { flex: 1; display: grid; grid-template: "brass seafloor steel" 1fr "planner planner planner" auto / minmax(17rem, 1fr) 1.8fr minmax(17rem, 1fr); gap: 0.75rem; width: 100%; max-width: 110rem; margin-inline: auto }
+main { flex: 1; display: grid; grid-template: "brass seafloor steel" 1fr "desk desk desk" auto / minmax(17rem, 1fr) 1.8fr minmax(17rem, 1fr); gap: 0.75rem; width: 100%; max-width: 110rem; margin-inline: auto }
 main > :global(.brass) { grid-area: brass }
 main > :global(.steel) { grid-area: steel }
 .seafloor { grid-area: seafloor; display: flex; flex-direction: column; gap: 0.4rem }
 .frame { flex: 1; position: relative }
 .frame :global(.board) { position: absolute; inset: 0 }
-.planner { grid-area: planner; display: flex; gap: 1rem; margin: 0; padding: 0.6rem 0.9rem; border: 1px solid var(--line); border-radius: 1rem; background: var(--glass) }
+.desk { grid-area: desk; display: flex; gap: 1rem; min-height: 8.15rem; margin: 0; padding: 0.6rem 0.9rem; border: 1px solid var(--line); border-radius: 1rem; background: var(--glass) }

@@ -6,6 +6,7 @@ import ./session
 import ./views/board { Board }
 import ./views/choices { Choices }
 import ./views/controls { Controls }
+import ./views/ending { Ending, Keepsake }
 import ./views/musings { MealNote, Reasoning }
 import ./views/new_game { NewGame }
 import ./views/panel { Panel }
@@ -27,7 +28,13 @@ view Page() {
     <main>
       <div class="seafloor"><Status/><div class="frame"><Board/></div></div>
       for side in Side.all { <Player side={side}/> }
-      <section class="planner" aria-label="Your plan"><Timeline/><Controls/></section>
+      if session.is_finished {
+        <section class="desk" aria-label="The result">
+          <Ending on.new_game={@is_setting_up = true}/>
+        </section>
+      } else {
+        <section class="desk" aria-label="Your plan"><Timeline/><Controls/></section>
+      }
     </main>
     if @is_setting_up { <NewGame on.close={@is_setting_up = false}/> }
     <tooltips.Tooltips/>
@@ -45,11 +52,14 @@ view Player(side: Side) {
     plan={@plan}
     next_meal={if @is_planning { session.eyed_meal } else { none }}
     is_moving={session.game.mover() == side and not session.game.is_over()}
+    has_won={session.game.outcome() == :won(side)}
   >
     if @plan.snail.trail.size < game.turn_count { <Choices plan={@plan} side={side}/> }
-    if side == :steel and session.record.skill is not none {
+    if session.game.is_over() {
+      <Keepsake snail={@plan.snail}/>
+    } else if side == :steel and session.record.skill is not none {
       <Reasoning/>
-    } else if @is_planning and not session.game.is_over() {
+    } else if @is_planning and not session.is_finished {
       <MealNote/>
     }
   </Panel>

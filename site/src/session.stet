@@ -25,16 +25,23 @@ pub var eyed: Tile? = none
 // Each side's planned route.
 var routes: [List<Tile>; 2] = [[], []]
 
-pub live game = @record.game_after(@record.moves.size)
-pub live reasoning = @record.reasoning_after(@record.moves.size)
+// Once a game is finished, the page can show it as it was after fewer moves.
+var looking_back_to: Int? = none
+
+pub live is_finished = @record.is_finished()
+pub live moves_shown = @looking_back_to else @record.moves.size
+pub live game = @record.game_after(@moves_shown)
+pub live reasoning = @record.reasoning_after(@moves_shown)
 
 // The side whose plan is on show. Against the computer, that's always Brass.
 pub live planner: Side = if @record.skill is none { @game.mover() } else { :brass }
 pub live plan = Plan.along(@game, @planner, @routes[Int(@planner)])
-pub live is_computers_turn = not @game.is_over() and @game.mover() != @planner
+pub live is_computers_turn = not @is_finished and @game.mover() != @planner
+pub live can_plan = not @is_finished and not @plan.is_full()
+pub live targets: List<Tile> = if @can_plan { @plan.moves() } else { [] }
 pub live can_go = not @is_computers_turn and not @plan.steps.is_empty()
 
-pub live eyed_meal = if @eyed is some(tile) and @plan.moves().has(tile) {
+pub live eyed_meal = if @eyed is some(tile) and @targets.has(tile) {
   some(@plan.floor.at(tile))
 } else {
   none
@@ -51,17 +58,22 @@ pub fn start(seed: Seed, skill: Skill?) {
   @record = Record { seed, skill }
   @saved.set(@record)
   @routes = [[], []]
+  @looking_back_to = none
   @notice = none
   @eyed = none
+}
+
+pub fn look_back_to(count: Int) {
+  if @is_finished { @looking_back_to = count }
 }
 
 pub fn eye(tile: Tile?) { @eyed = tile }
 
 // Adds a step to the plan.
 pub fn plan_step(tile: Tile) {
-  if @plan.moves().has(tile) {
+  if @targets.has(tile) {
     set_route(@plan.route() + [tile])
-  } else if not @plan.is_full() {
+  } else if @can_plan {
     @notice = :out_of_reach(tile)
   }
 }

@@ -24,7 +24,7 @@ pub fn Mineral.leads_into_vent(self, start: Tile) -> Bool {
 // What the vent lays down where this mineral has been grazed.
 pub fn Mineral.regrown(self) -> Mineral { Mineral { heading: @heading.turned(1), gait: @gait } }
 
-table ore(heading: Heading) -> Str {
+pub table ore(heading: Heading) -> Str {
   :east       => "sulfur"
   :south_east => "atacamite"
   :south_west => "chrysocolla"
@@ -32,7 +32,5 @@ table ore(heading: Heading) -> Str {
   :north_west => "bornite"
   :north_east => "cinnabar"
 }
-
-pub fn Mineral.ore(self) -> Str { ore(@heading) }
 
 pub fn Mineral.movement(self) -> Text { "{@gait.name} {@heading.label}" }

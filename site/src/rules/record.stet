@@ -19,6 +19,8 @@ pub fn Record.is_legal(self) -> Bool {
   true
 }
 
+pub fn Record.is_finished(self) -> Bool { @moves.size == 2 * game.turn_count }
+
 // The game after the first `count` moves.
 pub fn Record.game_after(self, count: Size) -> Game {
   var replayed = Game(@seed)

@@ -39,7 +39,7 @@ view Ground(tile: Tile) {
     <g
       class="tile ring-{tile.steps_from_vent()}"
       class.covered={@has_snail or @has_ghost}
-      class.open={@is_only_step or session.plan.moves().has(tile)}
+      class.open={@is_only_step or session.targets.has(tile)}
       data-tile={tile.name()}
       role="img"
       aria-label="{tile.name()}: {@mineral.movement()}"

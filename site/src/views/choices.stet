@@ -8,7 +8,7 @@ import ../session
 import ./gem { GemIcon }
 
 pub view Choices(plan: Plan, side: Side) {
-  live is_active = side == session.planner and not plan.is_full()
+  live is_active = side == session.planner and session.can_plan
 
   <p class="caption" class.imagined={not plan.steps.is_empty()}>
     "Moves on turn {plan.snail.shell.turn()}"

@@ -25,7 +25,7 @@ pub view MealNote() {
 view Meal(meal: Mineral, index: Int) {
   <GemIcon mineral={meal}/>
   <p>
-    "You'd graze {meal.ore()}, "
+    "You'd graze {mineral.ore(meal.heading)}, "
     if foresight.season_of(index) is some(season) {
       "and could "
       <b>{meal.movement()}</b>

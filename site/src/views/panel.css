@@ -1,9 +1,10 @@
 .panel { display: flex; flex-direction: column; gap: 0.5rem; min-width: 0; min-height: 0; margin: 0; padding: 0.75rem 0.9rem; border: 1px solid var(--line); border-radius: 1rem; background: var(--glass); transition: border-color 300ms }
 .moving { border-color: color-mix(in srgb, var(--metal) 55%, transparent) }
+.winner { border-color: var(--metal); box-shadow: 0 0 2rem color-mix(in srgb, var(--metal) 30%, transparent) }
 
 .tally { display: grid; grid-template-columns: 1fr auto; align-items: center; gap: 0.3rem }
 h2 { margin: 0; color: var(--metal); font-size: 1.4rem }
-small { margin-left: 0.2rem; color: var(--muted-foreground); font: 0.85rem var(--font-sans); letter-spacing: 0 }
+small { margin-inline: 0.2rem 0.5rem; color: var(--muted-foreground); font: 0.85rem var(--font-sans); letter-spacing: 0 }
 .score { display: flex; align-items: center; gap: 0.2rem; margin: 0; color: var(--warm); font-size: 1.5rem; font-weight: 700; line-height: 1 }
 
 .pips { grid-column: 1 / -1; display: flex; gap: 3px }

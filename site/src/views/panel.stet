@@ -15,11 +15,19 @@ pub view Panel(
   plan: Plan,
   next_meal: Mineral?,
   is_moving: Bool,
+  has_won: Bool,
   children: view(),
 ) {
-  <section class="panel {side.name}" class.moving={is_moving} aria-label={side.label}>
+  <section
+    class="panel {side.name}"
+    class.moving={is_moving}
+    class.winner={has_won}
+    aria-label={side.label}
+  >
     <div class="tally">
-      <h2>{side.label} " " <small>{player}</small></h2>
+      <h2>
+        {side.label} " " <small>{player}</small> if has_won { <Icon name={icons.crown}/> }
+      </h2>
       <p
         class="score"
         aria-label="{side.label} has {snail.warmth().with_noun("warm turn", "warm turns")}"

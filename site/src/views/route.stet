@@ -10,7 +10,7 @@ pub view Route() {
       <path class="arrowhead" d="M-4-4 4 0-4 4Z"/>
     </marker>
     for i, step in session.plan.steps { <Leg step={step} is_next={i == 0}/> }
-    for tile in session.plan.moves() key tile {
+    for tile in session.targets key tile {
       if tile != session.plan.snail.tile or session.plan.steps.size != 1 { <Target tile={tile}/> }
     }
   </g>

@@ -8,7 +8,7 @@
 .segment { animation: grow 600ms ease-in-out }
 .waiting .plate { fill: color-mix(in srgb, var(--ore) 14%, #18212a) }
 .waiting .inlay { opacity: 0.75 }
-.marked .plate { fill: color-mix(in srgb, var(--ore) 48%, #18212a) }
+.marked .plate, .finished .plate { fill: color-mix(in srgb, var(--ore) 48%, #18212a) }
 .spent .plate, .too_late .plate { fill: color-mix(in srgb, var(--ore) 12%, #1d252d) }
 .spent .inlay, .too_late .inlay { opacity: 0.3 }
 .planned .plate { stroke: var(--route); stroke-dasharray: 3 3; fill-opacity: 0.55 }

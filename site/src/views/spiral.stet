@@ -40,11 +40,12 @@ pub view Spiral(shell: Shell, side: Side, real_lip: Int, next_meal: Mineral?) {
   </svg>
 }
 
-type Stage = spent | marked | waiting | too_late
+type Stage = spent | marked | waiting | too_late | finished
 
 fn stage_of(shell: Shell, index: Size) -> Stage {
+  if shell.turn() > game.turn_count { return :finished }
   if index < shell.first_marked() { return :spent }
-  if shell.turn() > game.turn_count or foresight.season_of(index) is none { return :too_late }
+  if foresight.season_of(index) is none { return :too_late }
   if shell.is_marked(index) { :marked } else { :waiting }
 }
 

@@ -15,6 +15,10 @@ pub view Status() {
 fn advice() -> Text {
   plan = session.plan
   if session.game.is_over() { return "The game is over." }
+  if session.is_finished {
+    return "Looking back, with {session.game.mover().label} to move."
+  }
+
   match session.notice {
     some(:out_of_reach(tile)) => return "No marked segment can take you to {tile.name()}."
     some(:plan_cut) => return "{session.planner.rival().label}'s move has cut your plan short."

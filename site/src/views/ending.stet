@@ -1,0 +1,74 @@
+// The result of a finished game, and a way to look back through it.
+import ../rules/game { Game, Side, turn_count }
+import ../rules/mineral
+import ../rules/shell
+import ../rules/snail { Snail }
+import ../rules/tile { Heading }
+import ../session
+
+pub view Ending(on.new_game) {
+  live last = session.record.game_after(session.record.moves.size)
+
+  <div class="verdict" role="status">
+    <h2>{headline(@last)}</h2>
+    <p>"Turns beside the vent: Brass {@last.brass.warmth()}, Steel {@last.steel.warmth()}"</p>
+  </div>
+  <div class="history">
+    <svg
+      viewBox="0 0 {turn_count} {turn_count}"
+      preserveAspectRatio="none"
+      role="img"
+      aria-label="Each snail's warm turns, as the game went on"
+    >
+      <path class="cursor" d="M{F64(session.moves_shown) / 2.0} 0V{turn_count}"/>
+      for side in Side.all {
+        <polyline class={side.name} points={race_line(@last.snail(side))}/>
+      }
+    </svg>
+    <label>
+      <span>"Drag to look back"</span>
+      <input
+        type="range"
+        min="0"
+        max={2 * turn_count}
+        value={session.moves_shown}
+        on.input={session.look_back_to(value)}
+      />
+    </label>
+  </div>
+  <div class="again">
+    <button class="primary" on.click={on.new_game()}>"Play another"</button>
+    <button on.click={session.start(session.record.seed, session.record.skill)}>
+      "Retry this seafloor"
+    </button>
+  </div>
+}
+
+fn headline(last: Game) -> Text {
+  match last.outcome() {
+    some(:won(:brass)) if session.record.skill is not none => "You win the vent"
+    some(:won(side)) => "{side.label} wins the vent"
+    else => "The vent is shared"
+  }
+}
+
+// The snail's score after each turn, with 0 at the bottom.
+fn race_line(snail: Snail) -> Text {
+  var points = "0,{turn_count}", warmth = 0
+  for i, tile in snail.trail {
+    if tile.is_beside_vent() { warmth += 1 }
+    points.add(" {i + 1},{turn_count - warmth}")
+  }
+
+  points
+}
+
+// A line to go under a finished shell.
+pub view Keepsake(snail: Snail) {
+  live meals = snail.shell.segments[shell.hatchling_size..].map(meal => meal.heading)
+  live favorite = Heading.all.max_by(heading => @meals.count(meal => meal == heading)) else :east
+
+  <p class="keepsake">
+    "This shell remembers {@meals.size} meals, and {@meals.count(meal => meal == @favorite)} of them were {mineral.ore(@favorite)}."
+  </p>
+}
