@@ -1,5 +1,6 @@
 import widgets/tooltips
 
+import ./keys
 import ./rules/game { Side }
 import ./rules/plan { Plan }
 import ./session
@@ -7,6 +8,7 @@ import ./views/board { Board }
 import ./views/choices { Choices }
 import ./views/controls { Controls }
 import ./views/ending { Ending, Keepsake }
+import ./views/help { Help }
 import ./views/musings { MealNote, Reasoning }
 import ./views/new_game { NewGame }
 import ./views/panel { Panel }
@@ -15,14 +17,16 @@ import ./views/timeline { Timeline }
 
 view Page() {
   var is_setting_up = false
+  var is_reading_rules = false
 
-  <div class="page dark">
+  <div class="page dark" on.keydown={keys.press(event)}>
     <header>
       <hgroup>
         <h1>"The Iron Shell Remembers"</h1>
         <p>"Spend the most turns beside the vent. What you graze becomes your moves."</p>
       </hgroup>
       <span class="seed">"Seafloor {session.record.seed}"</span>
+      <button class="ghost" on.click={@is_reading_rules = true}>"How to play"</button>
       <button on.click={@is_setting_up = true}>"New game"</button>
     </header>
     <main>
@@ -37,6 +41,7 @@ view Page() {
       }
     </main>
     if @is_setting_up { <NewGame on.close={@is_setting_up = false}/> }
+    if @is_reading_rules { <Help on.close={@is_reading_rules = false}/> }
     <tooltips.Tooltips/>
   </div>
 }

@@ -11,7 +11,7 @@ import ./rules/tile { Tile }
 const thinking_time = 900ms
 
 // Something that the player should be told, until they next do anything.
-pub type Notice = out_of_reach(Tile) | plan_cut
+pub type Notice = out_of_reach(Tile) | not_blocked | plan_cut
 
 // Each tab plays its own game, and the one that was played last is kept for the next visit.
 live saved = storage.slot<Record?>("game", none)
@@ -74,17 +74,21 @@ pub fn plan_step(tile: Tile) {
   if @targets.has(tile) {
     set_route(@plan.route() + [tile])
   } else if @can_plan {
-    @notice = :out_of_reach(tile)
+    @notice = if tile == @plan.snail.tile { :not_blocked } else { :out_of_reach(tile) }
   }
 }
 
 // Drops all but the first `count` steps of the plan.
-pub fn keep_steps(count: Int) { set_route(@plan.route()[..count.clamp(0, @plan.steps.size)]) }
+pub fn keep_steps(count: Size) { set_route(@plan.route()[..count]) }
+
+pub fn drop_last_step() { keep_steps(max(@plan.steps.size - 1, 0)) }
 
 // The plan as it stands after its first `count` steps.
 pub fn plan_after(count: Size) -> Plan { Plan.along(@game, @planner, @plan.route()[..count]) }
 
-pub fn suggest() { set_route(@plan.completed().route()) }
+pub fn suggest() {
+  if @can_plan { set_route(@plan.completed().route()) }
+}
 
 fn set_route(take route: List<Tile>) {
   @routes[Int(@planner)] = route

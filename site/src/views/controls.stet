@@ -12,12 +12,17 @@ pub view Controls() {
     <button class="primary go" aria-disabled={not session.can_go} on.click={session.go()}>
       if @steps.first() is some(step) { {order(step)} } else { "Plan a step first" }
     </button>
-    <button disabled={@steps.is_empty()} on.click={session.keep_steps(@steps.size - 1)}>
+    <button disabled={@steps.is_empty()} on.click={session.drop_last_step()}>
       <Icon name={icons.undo_2}/>
       "Back"
     </button>
     <button disabled={@steps.is_empty()} on.click={session.keep_steps(0)}>"Clear"</button>
-    <button disabled={session.plan.is_full()} on.click={session.suggest()}>
+    <button
+      disabled={not session.can_plan}
+      data-tip="Finish the plan with its warmest route"
+      data-tip-keys="S"
+      on.click={session.suggest()}
+    >
       <Icon name={icons.sparkles}/>
       "Suggest"
     </button>

@@ -68,6 +68,7 @@ test "looking back shows an earlier position, in which nobody can move" {
 
   tab.type("Drag to look back", "0")
   tab.click(ground("D2"))
+  for key in ["2", "s", "g"] { tab.press(key) }
   expect glowing(tab).is_empty() and tab.count(css(".leg")) == 0
   expect tab.texts(css(".verdict h2")) == ["Steel wins the vent"]
 }

@@ -21,6 +21,7 @@ fn advice() -> Text {
 
   match session.notice {
     some(:out_of_reach(tile)) => return "No marked segment can take you to {tile.name()}."
+    some(:not_blocked) => return "A snail can only rest when it's blocked."
     some(:plan_cut) => return "{session.planner.rival().label}'s move has cut your plan short."
     none => {}
   }
