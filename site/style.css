@@ -10,6 +10,8 @@
   --glass: rgb(130 180 215 / 6%);
 }
 
+dialog { background: #0e1e2a }
+
 /* Each heading has a color, and they go round the color wheel as the headings go round the compass. */
 .east { --ore: #f4d345 }
 .south_east { --ore: #7ed46a }

@@ -12,4 +12,26 @@ main > :global(.steel) { grid-area: steel }
 .seafloor { grid-area: seafloor; display: flex; flex-direction: column; gap: 0.4rem }
 .frame { flex: 1; position: relative }
 .frame :global(.board) { position: absolute; inset: 0 }
+.corner-score { display: none; position: absolute; top: 0; color: var(--metal); font-size: 0.8rem; line-height: 1.1; text-align: center }
+.corner-score.steel { right: 0 }
+.corner-score b { font-size: 1.5rem }
 .desk { grid-area: desk; display: flex; gap: 1rem; min-height: 8.15rem; margin: 0; padding: 0.6rem 0.9rem; border: 1px solid var(--line); border-radius: 1rem; background: var(--glass) }
+
+/* A tablet has the seafloor across the top, and the two shells side by side beneath it. */
+@media (max-width: 60rem) {
+  .page { padding: 0.6rem 0.6rem 4.5rem }
+  header { flex-wrap: wrap; gap: 0.25rem }
+  hgroup { flex-basis: 100% }
+  .seed { margin-right: auto }
+  main { grid-template: "seafloor seafloor" auto "brass steel" auto "desk desk" auto / 1fr 1fr; align-content: start }
+  .frame { flex: none; width: min(100%, max(48dvh, 23rem)); aspect-ratio: 616 / 556; margin-inline: auto }
+  .desk { flex-wrap: wrap; justify-content: center }
+}
+
+@media (max-width: 44rem) {
+  h1 { font-size: 1.35rem }
+  hgroup p { font-size: 0.85rem }
+  .corner-score { display: grid }
+  main { grid-template: "seafloor" "brass" "desk" "steel" / minmax(0, 1fr) }
+  .finished { grid-template-areas: "seafloor" "desk" "brass" "steel" }
+}

@@ -29,8 +29,18 @@ view Page() {
       <button class="ghost" on.click={@is_reading_rules = true}>"How to play"</button>
       <button on.click={@is_setting_up = true}>"New game"</button>
     </header>
-    <main>
-      <div class="seafloor"><Status/><div class="frame"><Board/></div></div>
+    <main class.finished={session.is_finished}>
+      <div class="seafloor">
+        <Status/>
+        <div class="frame">
+          <Board/>
+          for side in Side.all {
+            <span class="corner-score {side.name}" aria-hidden="true">
+              {side.label}<b>{session.game.snail(side).warmth()}</b>
+            </span>
+          }
+        </div>
+      </div>
       for side in Side.all { <Player side={side}/> }
       if session.is_finished {
         <section class="desk" aria-label="The result">

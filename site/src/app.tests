@@ -91,3 +91,21 @@ test "pointing at a glowing tile previews its mineral at the lip" {
   tab.hover(ground("D3"))
   expect tab.count(css(".next-meal")) == 0
 }
+
+test "the page fits a phone, a tablet and a laptop, with Go in reach" {
+  set_time_limit(120s)
+  (width, height) = each((360, 740), (820, 1180), (1024, 768), (1366, 700))
+  tab = open_game()
+  tab.resize(width, height)
+  tab.click("Suggest")
+  expect not tab.overflows_horizontally(css("html"))
+
+  go = tab.bounding_box(css(".go"))
+  expect go.x >= 0.0 and go.y + go.height <= F64(height)
+  expect not go.overlaps(tab.bounding_box(css(".board")))
+}
+
+test "a session of random presses doesn't break the page" {
+  set_time_limit(120s)
+  open_game().run_random_steps(60)
+}

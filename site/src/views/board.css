@@ -17,3 +17,7 @@
 @keyframes regrow {
   from { rotate: -60deg; scale: 0.4 }
 }
+
+@media (max-width: 44rem) {
+  .name { font-size: 14px; opacity: 0.45 }
+}

@@ -6,7 +6,14 @@
 .blocked :global(.gem-icon) { opacity: 0.35 }
 span { display: flex; align-items: center; gap: 0.15rem; white-space: nowrap }
 .warm { color: var(--warm); font-weight: 600 }
-.rest { position: absolute; inset: 0.3rem 15% auto }
+.rest { position: absolute; inset: 0.3rem 0.4rem auto; min-height: 2.25rem }
 
 .caption { margin: -0.2rem 0 -0.25rem; color: var(--muted-foreground); font-size: 0.8rem; text-align: center }
 .imagined { color: var(--route) }
+
+@media (max-width: 60rem) {
+  .choices { grid-template-columns: 1fr; --gem-size: 2rem }
+  .choice { flex-direction: row; gap: 0.3rem; padding: 0.2rem 0.4rem }
+  .caption { min-height: 2lh; align-content: end; line-height: 1.2 }
+  .rest { position: static; padding-inline: 0.2rem }
+}

@@ -10,7 +10,7 @@ pub view Controls() {
   <div class="controls">
     // This stays focusable while it waits, so that a plan can be followed by pressing it again.
     <button class="primary go" aria-disabled={not session.can_go} on.click={session.go()}>
-      if @steps.first() is some(step) { {order(step)} } else { "Plan a step first" }
+      if @steps.first() is some(step) { {order(step)} } else { "Pick a tile" }
     </button>
     <button disabled={@steps.is_empty()} on.click={session.drop_last_step()}>
       <Icon name={icons.undo_2}/>

@@ -18,3 +18,9 @@ input { width: 100%; min-height: 0 }
 @keyframes surface {
   from { opacity: 0; translate: 0 1rem }
 }
+
+@media (max-width: 60rem) {
+  .verdict { text-align: center }
+  .history { flex-basis: 100%; padding: 0 }
+  .keepsake { grid-row: 2 / 4; align-self: center; padding: 0 }
+}

@@ -8,7 +8,7 @@ import ../session
 const rivals: List<Skill?> = [:hatchling, :forager, :ancient, none]
 
 table describe(skill: Skill?) -> Str {
-  some(:hatchling) => "Reads its own shell, but often misjudges it."
+  some(:hatchling) => "Reads the shells, but often misjudges them."
   some(:forager)   => "Weighs every meal, and your reply to it."
   some(:ancient)   => "Plays out four turns each, then reads both shells."
   none             => "Take turns on this screen."

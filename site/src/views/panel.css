@@ -16,3 +16,11 @@ small { margin-inline: 0.2rem 0.5rem; color: var(--muted-foreground); font: 0.85
 
 .whorls { flex: 1 1 0; min-height: 11rem; position: relative }
 .whorls :global(svg) { position: absolute; inset: 0 }
+
+/* On a small screen the shell sits beside its buttons, so that it fits under the seafloor. */
+@media (max-width: 60rem) {
+  .panel { display: grid; grid-template: auto auto 1fr auto / 1.45fr minmax(0, 1fr); padding-block: 0.5rem }
+  .tally, .panel > :global(.musing) { grid-column: 1 / -1 }
+  .whorls { grid-row: 2 / 4; min-height: 12.5rem }
+  h2, .score { font-size: 1.2rem }
+}

@@ -3,8 +3,8 @@
 h2 { margin: 0; font-size: 0.95rem }
 .summary { margin: 0; color: var(--muted-foreground); font-size: 0.85rem }
 
-ol { display: grid; grid-template-columns: repeat(8, 1fr); gap: 0.3rem; margin: 0; padding: 0; list-style: none }
-.turn { display: grid; grid-template-rows: auto auto 1.45rem; justify-items: center; min-width: 0; margin: 0; padding: 0.15rem 0.2rem; border: 1px solid transparent; border-radius: 0.55rem; background: rgb(0 0 0 / 25%); font-size: 0.8rem }
+ol { display: grid; grid-template-columns: repeat(8, minmax(0, 1fr)); gap: 0.3rem; margin: 0; padding: 0; list-style: none }
+.turn { display: grid; grid-template: auto auto 1.45rem / minmax(0, 1fr); justify-items: center; min-width: 0; margin: 0; padding: 0.15rem 0.2rem; border: 1px solid transparent; border-radius: 0.55rem; background: rgb(0 0 0 / 25%); font-size: 0.8rem }
 .open { border-color: var(--route) }
 .warm { background: rgb(255 110 40 / 20%) }
 .when { color: var(--muted-foreground) }
@@ -22,6 +22,10 @@ ol { display: grid; grid-template-columns: repeat(8, 1fr); gap: 0.3rem; margin: 
 b { display: flex; align-items: center; color: var(--foreground) }
 .warm b { color: var(--warm) }
 
-@media (max-width: 68rem) {
-  ol { grid-template-columns: repeat(4, 1fr) }
+@media (max-width: 72rem) {
+  .verb { display: none }
+}
+
+@media (max-width: 44rem) {
+  ol { grid-template-columns: repeat(4, minmax(0, 1fr)) }
 }

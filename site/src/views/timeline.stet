@@ -26,7 +26,7 @@ pub view Timeline() {
 
 fn summary() -> Text {
   steps = session.plan.steps.size
-  if steps == 0 { return "What you graze fills the gaps." }
+  if steps == 0 { return "A numbered gap is for that turn's meal." }
   "{session.plan.warm_steps()} warm of {steps} planned"
 }
 
@@ -90,7 +90,7 @@ view Result(step: Step) {
       if step.to.is_beside_vent() { <Icon name={icons.flame}/> }
       if step.from == step.to { "rest" } else { {step.to.name()} }
     </b>
-    " eat "
+    <span class="verb">" eat "</span>
     <GemIcon mineral={step.meal}/>
   </span>
 }
