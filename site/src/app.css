@@ -1,11 +1,5 @@
 .page { display: flex; flex-direction: column; gap: 0.6rem; min-height: max(100dvh, 43rem); padding: 0.6rem 1.1rem 1rem; background: radial-gradient(ellipse at 50% 42%, #10293a, #07141f 55%, #03090f) }
 
-header { display: flex; align-items: center; gap: 0.5rem; width: 100%; max-width: 110rem; margin-inline: auto }
-hgroup { flex: 1; display: flex; flex-wrap: wrap; align-items: baseline; gap: 0 1rem; min-width: 0 }
-h1 { margin: 0; font-size: 1.6rem }
-hgroup p { margin: 0; color: #9db2c1 }
-.seed { color: var(--muted-foreground); font-size: 0.85rem; white-space: nowrap }
-
 main { flex: 1; display: grid; grid-template: "brass seafloor steel" 1fr "desk desk desk" auto / minmax(17rem, 1fr) 1.8fr minmax(17rem, 1fr); gap: 0.75rem; width: 100%; max-width: 110rem; margin-inline: auto }
 main > :global(.brass) { grid-area: brass }
 main > :global(.steel) { grid-area: steel }
@@ -20,17 +14,12 @@ main > :global(.steel) { grid-area: steel }
 /* A tablet has the seafloor across the top, and the two shells side by side beneath it. */
 @media (max-width: 60rem) {
   .page { padding: 0.6rem 0.6rem 4.5rem }
-  header { flex-wrap: wrap; gap: 0.25rem }
-  hgroup { flex-basis: 100% }
-  .seed { margin-right: auto }
   main { grid-template: "seafloor seafloor" auto "brass steel" auto "desk desk" auto / 1fr 1fr; align-content: start }
   .frame { flex: none; width: min(100%, max(48dvh, 23rem)); aspect-ratio: 616 / 556; margin-inline: auto }
   .desk { flex-wrap: wrap; justify-content: center }
 }
 
 @media (max-width: 44rem) {
-  h1 { font-size: 1.35rem }
-  hgroup p { font-size: 0.85rem }
   .corner-score { display: grid }
   main { grid-template: "seafloor" "brass" "desk" "steel" / minmax(0, 1fr) }
   .finished { grid-template-areas: "seafloor" "desk" "brass" "steel" }

@@ -9,6 +9,7 @@ import ./views/choices { Choices }
 import ./views/controls { Controls }
 import ./views/ending { Ending, Keepsake }
 import ./views/help { Help }
+import ./views/masthead { Masthead }
 import ./views/musings { MealNote, Reasoning }
 import ./views/new_game { NewGame }
 import ./views/panel { Panel }
@@ -20,15 +21,7 @@ view Page() {
   var is_reading_rules = false
 
   <div class="page dark" on.keydown={keys.press(event)}>
-    <header>
-      <hgroup>
-        <h1>"The Iron Shell Remembers"</h1>
-        <p>"Spend the most turns beside the vent. What you graze becomes your moves."</p>
-      </hgroup>
-      <span class="seed">"Seafloor {session.record.seed}"</span>
-      <button class="ghost" on.click={@is_reading_rules = true}>"How to play"</button>
-      <button on.click={@is_setting_up = true}>"New game"</button>
-    </header>
+    <Masthead on.help={@is_reading_rules = true} on.new_game={@is_setting_up = true}/>
     <main class.finished={session.is_finished}>
       <div class="seafloor">
         <Status/>

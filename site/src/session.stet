@@ -6,6 +6,7 @@ import ./rules/opponent { Skill }
 import ./rules/plan { Plan }
 import ./rules/record { Record }
 import ./rules/tile { Tile }
+import ./sound
 
 // This is long enough to watch one snail arrive before the other sets off.
 const thinking_time = 900ms
@@ -72,6 +73,8 @@ pub fn eye(tile: Tile?) { @eyed = tile }
 // Adds a step to the plan.
 pub fn plan_step(tile: Tile) {
   if @targets.has(tile) {
+    sound.wake()
+    sound.plan(@plan.floor.at(tile))
     set_route(@plan.route() + [tile])
   } else if @can_plan {
     @notice = if tile == @plan.snail.tile { :not_blocked } else { :out_of_reach(tile) }
@@ -99,12 +102,14 @@ fn set_route(take route: List<Tile>) {
 // Takes the plan's first step for real, and keeps the rest.
 pub fn go() {
   if not @can_go { return }
+  sound.wake()
   route = @plan.route()
   set_route(route[1..])
   play(route[0])
 }
 
 fn play(tile: Tile) {
+  sound.graze(@game.floor.at(tile), tile.is_beside_vent())
   @record.moves.push(tile)
   @saved.set(@record)
 

@@ -84,3 +84,11 @@ test "two people take turns, and each keeps a plan of their own" {
   plan_route(tab, ["D6", "D6"])
   expect tab.is_visible("Go to D3")
 }
+
+test "muting is remembered" {
+  tab = open_game()
+  tab.click("Mute")
+  tab.reload()
+  tab.click("Unmute")
+  expect tab.is_visible("Mute")
+}
