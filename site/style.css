@@ -7,7 +7,7 @@
   --warm: #ff9550;
   --route: #fff4dc;
   --line: rgb(160 200 225 / 16%);
-  --glass: rgb(130 180 215 / 6%);
+  --glass: rgb(15 31 43 / 88%);
 }
 
 dialog { background: #0e1e2a }

@@ -1,4 +1,4 @@
-.page { display: flex; flex-direction: column; gap: 0.6rem; min-height: max(100dvh, 43rem); padding: 0.6rem 1.1rem 1rem; background: radial-gradient(ellipse at 50% 42%, #10293a, #07141f 55%, #03090f) }
+.page { isolation: isolate; display: flex; flex-direction: column; gap: 0.6rem; min-height: max(100dvh, 43rem); padding: 0.6rem 1.1rem 1rem; background: radial-gradient(ellipse at 50% 42%, #10293a, #07141f 55%, #03090f) }
 
 main { flex: 1; display: grid; grid-template: "brass seafloor steel" 1fr "desk desk desk" auto / minmax(17rem, 1fr) 1.8fr minmax(17rem, 1fr); gap: 0.75rem; width: 100%; max-width: 110rem; margin-inline: auto }
 main > :global(.brass) { grid-area: brass }

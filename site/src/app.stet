@@ -13,6 +13,7 @@ import ./views/masthead { Masthead }
 import ./views/musings { MealNote, Reasoning }
 import ./views/new_game { NewGame }
 import ./views/panel { Panel }
+import ./views/snow { Snow }
 import ./views/status { Status }
 import ./views/timeline { Timeline }
 
@@ -21,6 +22,7 @@ view Page() {
   var is_reading_rules = false
 
   <div class="page dark" on.keydown={keys.press(event)}>
+    <Snow/>
     <Masthead on.help={@is_reading_rules = true} on.new_game={@is_setting_up = true}/>
     <main class.finished={session.is_finished}>
       <div class="seafloor">
@@ -67,8 +69,8 @@ view Player(side: Side) {
       <Keepsake snail={@plan.snail}/>
     } else if side == :steel and session.record.skill is not none {
       <Reasoning/>
-    } else if @is_planning and not session.is_finished {
-      <MealNote/>
+    } else if not session.is_finished {
+      <MealNote side={side}/>
     }
   </Panel>
 }

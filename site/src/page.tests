@@ -20,9 +20,11 @@ pub fn record_of(seed: Seed, skill: Skill?, moves: Str) -> Record {
 
 pub fn open_record(record: Record) -> BrowserTab { open_saved(json.encode(record)) }
 
+// The page is muted, since sound would move every test to Chromium, which is much slower.
 pub fn open_saved(text: Str) -> BrowserTab {
   tab = open_tab("/")
   tab.store(:local, "game", text)
+  tab.store(:local, "sound", "false")
   tab.reload()
   tab
 }

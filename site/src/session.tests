@@ -81,12 +81,16 @@ test "two people take turns, and each keeps a plan of their own" {
   plan_route(tab, ["D2", "D3"])
   take_step(tab)
   expect advice(tab) == "Steel, pick a glowing tile." and glowing(tab) == ["D6"]
+  expect tab.texts(css(".brass .meal-note")) == ["It's Steel's turn."]
   plan_route(tab, ["D6", "D6"])
   expect tab.is_visible("Go to D3")
 }
 
-test "muting is remembered" {
-  tab = open_game()
+test "a turn can be played with the sound on, and muting is remembered" {
+  tab = open_tab("/")
+  plan_route(tab, ["D2"])
+  take_step(tab)
+  expect tab.texts(css(".prompt b")) == ["Turn 2 of 20"]
   tab.click("Mute")
   tab.reload()
   tab.click("Unmute")

@@ -5,3 +5,4 @@ p { margin: 0 }
 ul { display: grid; grid-template-columns: repeat(3, 1fr); gap: 0.4rem; margin: 0; padding: 0; list-style: none }
 li { display: flex; align-items: center; justify-content: center; gap: 0.2rem; margin: 0; border: 1px solid transparent; border-radius: 1rem; color: var(--muted-foreground); white-space: nowrap }
 .chosen { border-color: var(--metal); color: var(--foreground) }
+.warm { color: var(--warm) }

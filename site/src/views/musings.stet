@@ -1,16 +1,19 @@
 // What each player makes of a mineral: when it comes round, and for the computer, what it's worth.
 import ../rules/foresight { Season }
+import ../rules/game { Side }
 import ../rules/mineral { Mineral }
 import ../rules/opponent { Appraisal }
 import ../session
 import ./gem { GemIcon }
 
 // The meal that the player is looking at, or else the last one in their plan.
-pub view MealNote() {
+pub view MealNote(side: Side) {
   live lip = session.plan.snail.shell.lip()
 
   <div class="musing meal-note">
-    if session.eyed_meal is some(meal) {
+    if side != session.planner {
+      <p class="muted">"It's {session.planner.label}'s turn."</p>
+    } else if session.eyed_meal is some(meal) {
       <Meal meal={meal} index={@lip}/>
     } else if session.plan.steps.last() is some(step) {
       <Meal meal={step.meal} index={@lip - 1}/>
@@ -63,7 +66,7 @@ pub view Reasoning() {
 view Weighed(appraisal: Appraisal, is_chosen: Bool) {
   <li class.chosen={is_chosen}>
     if is_chosen { <span class="sr-only">"Chosen: "</span> }
-    "{appraisal.tile.name()} "
+    <span class.warm={appraisal.tile.is_beside_vent()}>"{appraisal.tile.name()} "</span>
     <GemIcon mineral={appraisal.meal}/>
     <b>" +{(F64(appraisal.worth) / F64(foresight.warm_turn)).to_fixed(1)}"</b>
   </li>

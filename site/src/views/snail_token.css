@@ -8,3 +8,10 @@
 .scale { fill: color-mix(in srgb, var(--metal) 35%, #10161c); stroke: var(--metal); stroke-width: 0.9 }
 .casing { fill: color-mix(in srgb, var(--metal) 25%, #10161c); stroke: #0a1118; stroke-width: 16; stroke-linejoin: round; paint-order: stroke }
 .segment { fill: color-mix(in srgb, var(--ore) 45%, #141b22); stroke: var(--metal); stroke-width: 7; stroke-linejoin: round }
+
+.gain { fill: #ffd9a8; stroke: #3a1406; stroke-width: 4; paint-order: stroke; font-size: 26px; font-weight: 800; text-anchor: middle; opacity: 0; animation: float-up 1.3s 400ms ease-out }
+
+@keyframes float-up {
+  from { opacity: 1; translate: 0 -42px }
+  to { opacity: 0; translate: 0 -85px }
+}

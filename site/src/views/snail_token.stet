@@ -16,6 +16,9 @@ pub view SnailToken(snail: Snail, side: Side, is_ghost: Bool = false) {
     aria-label="{side.label}, {if is_ghost { "planned at" } else { "at" }} {snail.tile.name()}"
     style.transform="translate({center.x}px, {center.y}px)"
   >
+    if not is_ghost and snail.tile.is_beside_vent() {
+      <text class="gain" key={snail.trail.size} aria-hidden="true">"+1"</text>
+    }
     // It faces the vent.
     <g class="figure" class.faces-west={center.x > 0.0}>
       <ellipse class="shadow" cy="19" rx="37" ry="7"/>
