@@ -102,6 +102,10 @@ pub fn Game.play(edit self, tile: Tile) -> Bool {
     @snail(side).warmth() == before.warmth() + if tile.is_beside_vent() { 1 } else { 0 }
   }
 
+  // That tile regrows, and no other changes.
+  claim if result { @floor.at(tile) == (old @floor).at(tile).regrown() }
+  claim every other: Tile { other == tile or @floor.at(other) == (old @floor).at(other) }
+
   // Nothing that one snail does can move the other, or touch its shell or its score.
   claim identical(@snail(side.rival()), rival)
 

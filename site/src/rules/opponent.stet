@@ -26,7 +26,10 @@ const unbounded = 1_000_000
 // Appraises each move that the mover has, with its choice first.
 pub fn weigh(game: Game, skill: Skill) -> List<Appraisal> {
   // It looks at every legal move, and at nothing else.
-  claim result.size == game.moves().size
+  claim every tile in game.moves() {
+    any appraisal in result { appraisal.tile == tile }
+  }
+
   claim every appraisal in result { game.moves().has(appraisal.tile) }
 
   game.moves().map(tile => appraise(game, tile, skill)).sorted_by(appraisal => -appraisal.merit)
