@@ -37,6 +37,8 @@ test "planning grows a ghost of the shell, but doesn't move or score" {
   expect label(tab, ".leg.next") == "Turn 1: D1 to D2"
   expect tab.count(css(".brass .segment.planned")) == 2
   expect tab.count(css(".brass .pips .planned.warm")) == 1
+  expect tab.count(css(".brass .pips .taken")) == 0
+  expect label(tab, "[data-tile=D2]") == "D2: crawl east"
   expect scores(tab) == ["0", "0"]
 
   tab.click("Back")
@@ -103,6 +105,15 @@ test "the page fits a phone, a tablet and a laptop, with Go in reach" {
   go = tab.bounding_box(css(".go"))
   expect go.x >= 0.0 and go.y + go.height <= F64(height)
   expect not go.overlaps(tab.bounding_box(css(".board")))
+}
+
+test "a phone shows both real scores beside the seafloor" {
+  tab = open_game()
+  tab.resize(390, 844)
+  plan_route(tab, ["D2", "D3", "C2", "D3"])
+  take_step(tab)
+  tab.click("Go to D3")
+  expect tab.texts(css(".corner-score b")) == ["1", "0"]
 }
 
 test "a session of random presses doesn't break the page" {

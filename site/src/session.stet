@@ -122,7 +122,6 @@ fn play(tile: Tile) {
 
 task reply {
   run while @is_computers_turn
-  restart on @record
 
   await sleep(thinking_time)
   skill = @record.skill else return

@@ -67,6 +67,14 @@ test "a new game drops the plan, and the reply that Steel was about to make" {
   expect tab.texts(css(".steel h2")) == ["Steel Ancient"]
 }
 
+test "a new game drops a plan that it could still have followed" {
+  tab = open_game()
+  plan_route(tab, ["D2"])
+  tab.click("New game")
+  tab.click("Start")
+  expect tab.count(css(".leg")) == 0
+}
+
 test "a new game needs a seafloor that exists, and Cancel keeps the old game" {
   tab = open_game()
   tab.click("New game")

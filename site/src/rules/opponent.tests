@@ -13,6 +13,10 @@ test "pruning doesn't change what the search finds" (seed: Seed, picks: [u8]) {
   expect search(position, 4, -unbounded, unbounded) == plain_search(position, 4)
 }
 
+test "neither snail has the advantage at the start, since their shells match" (seed: Seed) {
+  expect advantage(Game(seed)) == 0
+}
+
 test "the move with the most merit is chosen" (seed: Seed, picks: [u8]) {
   weighed = weigh(game_after(seed, picks), :forager)
   expect weighed.all(other => other.merit <= weighed[0].merit)

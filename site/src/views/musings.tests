@@ -29,4 +29,8 @@ test "Steel shows the meals that it weighed, with the one that it took first" {
   // Its best path is warm on turns 5, 7 and 8 without this meal, which makes 0.8 + 0.6 + 0.5. With
   // it, the best is warm on turns 5, 6, 8 and 9, which makes 0.8 + 0.7 + 0.5 + 0.4.
   expect tab.texts(css(".reasoning li")) == ["Chosen: D5 +0.5", "E6 +0.0"]
+
+  // That stays on show while Steel thinks about its next move.
+  plan_route(tab, ["C2", "C2"])
+  expect tab.texts(css(".reasoning li")) == ["Chosen: D5 +0.5", "E6 +0.0"]
 }
