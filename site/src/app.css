@@ -1,21 +1,77 @@
-.page { isolation: isolate; display: flex; flex-direction: column; gap: 0.6rem; min-height: max(100dvh, 43rem); padding: 0.6rem 1.1rem 1rem; background: radial-gradient(ellipse at 50% 42%, #10293a, #07141f 55%, #03090f) }
+.page {
+  isolation: isolate;
+  display: flex;
+  flex-direction: column;
+  gap: 0.6rem;
+  min-height: max(100dvh, 43rem);
+  padding: 0.6rem 1.1rem 1rem;
+  background: radial-gradient(ellipse at 50% 42%, #10293a, #07141f 55%, #03090f);
+}
 
-main { flex: 1; display: grid; grid-template: "brass seafloor steel" 1fr "desk desk desk" auto / minmax(17rem, 1fr) 1.8fr minmax(17rem, 1fr); gap: 0.75rem; width: 100%; max-width: 110rem; margin-inline: auto }
+main {
+  flex: 1;
+  display: grid;
+  grid-template: "brass seafloor steel" 1fr "desk desk desk" auto / minmax(17rem, 1fr) 1.8fr minmax(17rem, 1fr);
+  gap: 0.75rem;
+  width: 100%;
+  max-width: 110rem;
+  margin-inline: auto;
+}
+
 main > :global(.brass) { grid-area: brass }
 main > :global(.steel) { grid-area: steel }
-.seafloor { grid-area: seafloor; display: flex; flex-direction: column; gap: 0.4rem }
+
+.seafloor {
+  grid-area: seafloor;
+  display: flex;
+  flex-direction: column;
+  gap: 0.4rem;
+}
+
 .frame { flex: 1; position: relative }
 .frame :global(.board) { position: absolute; inset: 0 }
-.corner-score { display: none; position: absolute; top: 0; color: var(--metal); font-size: 0.8rem; line-height: 1.1; text-align: center }
+
+.corner-score {
+  display: none;
+  position: absolute;
+  top: 0;
+  color: var(--metal);
+  font-size: 0.8rem;
+  line-height: 1.1;
+  text-align: center;
+}
+
 .corner-score.steel { right: 0 }
 .corner-score b { font-size: 1.5rem }
-.desk { grid-area: desk; display: flex; gap: 1rem; min-height: 8.15rem; margin: 0; padding: 0.6rem 0.9rem; border: 1px solid var(--line); border-radius: 1rem; background: var(--glass) }
+
+.desk {
+  grid-area: desk;
+  display: flex;
+  gap: 1rem;
+  min-height: 8.15rem;
+  margin: 0;
+  padding: 0.6rem 0.9rem;
+  border: 1px solid var(--line);
+  border-radius: 1rem;
+  background: var(--glass);
+}
 
 /* A tablet has the seafloor across the top, and the two shells side by side beneath it. */
 @media (max-width: 60rem) {
   .page { padding: 0.6rem 0.6rem 4.5rem }
-  main { grid-template: "seafloor seafloor" auto "brass steel" auto "desk desk" auto / 1fr 1fr; align-content: start }
-  .frame { flex: none; width: min(100%, max(48dvh, 23rem)); aspect-ratio: 616 / 556; margin-inline: auto }
+
+  main {
+    grid-template: "seafloor seafloor" auto "brass steel" auto "desk desk" auto / 1fr 1fr;
+    align-content: start;
+  }
+
+  .frame {
+    flex: none;
+    width: min(100%, max(48dvh, 23rem));
+    aspect-ratio: 616 / 556;
+    margin-inline: auto;
+  }
+
   .desk { flex-wrap: wrap; justify-content: center }
 }
 

@@ -1,12 +1,30 @@
-.board { display: block; width: 100%; height: 100%; overflow: visible; user-select: none; touch-action: manipulation }
+.board {
+  display: block;
+  width: 100%;
+  height: 100%;
+  overflow: visible;
+  user-select: none;
+  touch-action: manipulation;
+}
 
 .ground { stroke-width: 2; stroke-linejoin: round }
 .ring-1 .ground { fill: #4a2418; stroke: #c8622e }
 .ring-2 .ground { fill: #15252f; stroke: #263d4a }
 .ring-3 .ground { fill: #0d1b25; stroke: #1a2e3b }
-.name { fill: white; opacity: 0.35; font-size: 10px; text-anchor: middle }
 
-.deposit { pointer-events: none; transform: translateY(2px) scale(0.95); transition: transform 400ms, opacity 200ms }
+.name {
+  fill: white;
+  opacity: 0.35;
+  font-size: 10px;
+  text-anchor: middle;
+}
+
+.deposit {
+  pointer-events: none;
+  transform: translateY(2px) scale(0.95);
+  transition: transform 400ms, opacity 200ms;
+}
+
 .ring-2 .deposit { opacity: 0.8 }
 .ring-3 .deposit { opacity: 0.6 }
 .open { cursor: pointer }

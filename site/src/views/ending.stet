@@ -69,6 +69,7 @@ pub view Keepsake(snail: Snail) {
   live favorite = Heading.all.max_by(heading => @meals.count(meal => meal == heading)) else :east
 
   <p class="keepsake">
-    "This shell remembers {@meals.size} meals, and {@meals.count(meal => meal == @favorite)} of them were {mineral.ore(@favorite)}."
+    "This shell remembers {@meals.size} meals, "
+    "and {@meals.count(meal => meal == @favorite)} of them were {mineral.ore(@favorite)}."
   </p>
 }

@@ -20,11 +20,13 @@ pub view Help(on.close) {
       <ol>
         <li>
           <b>"Stay warm. "</b>
-          "You score for each turn that you end on one of the six orange tiles beside the vent. The higher score after {turn_count} turns wins."
+          "You score for each turn that you end on one of the six orange tiles beside the vent. "
+          "The higher score after {turn_count} turns wins."
         </li>
         <li>
           <b>"Move by your shell. "</b>
-          "Choose one of the three lit segments, which lie one whorl beneath the lip. A crawl "
+          "Choose one of the three marked segments, which lie one whorl beneath the lip and are "
+          "outlined in white. A crawl "
           <GemIcon mineral={Mineral { heading: :east, gait: :crawl }}/>
           " goes one tile. A leap "
           <GemIcon mineral={Mineral { heading: :east, gait: :leap }}/>
@@ -32,15 +34,19 @@ pub view Help(on.close) {
         </li>
         <li>
           <b>"Graze where you land. "</b>
-          "That mineral joins your lip, and is lit five, six and seven turns later. The tile regrows with its arrow turned one step clockwise."
+          "That mineral joins your lip, and is marked five, six and seven turns later. The tile "
+          "regrows with its arrow turned one step clockwise."
         </li>
         <li>
           <b>"Rest only when you're blocked. "</b>
-          "You can't land on the vent, on your rival or past the edge. If that rules out all three segments, you stay put, and still graze and score."
+          "You can't land on the vent, on your rival or past the edge. If that rules out all "
+          "three segments, you stay put, and still graze and score."
         </li>
         <li>
           <b>"Plan first. "</b>
-          "Picking tiles only sketches a route, and the shell that it would grow. Take it one step at a time, since your rival may spoil it. A shell never forgets, so there's no undo."
+          "Picking tiles only sketches a route, and the shell that it would grow. Take it one "
+          "step at a time, since your rival may spoil it. A shell never forgets, so there's no "
+          "undo."
         </li>
       </ol>
     </div>

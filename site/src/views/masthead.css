@@ -1,5 +1,21 @@
-header { display: flex; align-items: center; gap: 0.5rem; width: 100%; max-width: 110rem; margin-inline: auto }
-hgroup { flex: 1; display: flex; flex-wrap: wrap; align-items: baseline; gap: 0 1rem; min-width: 0 }
+header {
+  display: flex;
+  align-items: center;
+  gap: 0.5rem;
+  width: 100%;
+  max-width: 110rem;
+  margin-inline: auto;
+}
+
+hgroup {
+  flex: 1;
+  display: flex;
+  flex-wrap: wrap;
+  align-items: baseline;
+  gap: 0 1rem;
+  min-width: 0;
+}
+
 h1 { margin: 0; font-size: 1.6rem }
 p { margin: 0; color: #9db2c1 }
 .seed { color: var(--muted-foreground); font-size: 0.85rem; white-space: nowrap }

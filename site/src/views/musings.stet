@@ -19,7 +19,8 @@ pub view MealNote(side: Side) {
       <Meal meal={step.meal} index={@lip - 1}/>
     } else {
       <p class="muted">
-        "The three lit segments are your moves. What you graze joins the lip, and lights up five turns later."
+        "The three marked segments, outlined in white, are your moves. What you graze joins the "
+        "lip, and comes round five turns later."
       </p>
     }
   </div>

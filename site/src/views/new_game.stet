@@ -46,7 +46,8 @@ pub view NewGame(on.close) {
         "Seafloor"
         <input inputmode="numeric" aria-label="Seafloor" value={edit @seed}/>
         <small>
-          "From 1 to 9999. The same number always gives the same start, so you can challenge a friend."
+          "From 1 to 9999. The same number always gives the same start, so you can challenge a "
+          "friend."
         </small>
       </label>
       <footer>

@@ -6,11 +6,27 @@
 .next .line { stroke-dasharray: none }
 .arrowhead { fill: var(--route) }
 circle { fill: #0a1118; stroke: var(--route); stroke-width: 1.5 }
-text { fill: var(--route); font-size: 11px; font-weight: 700; text-anchor: middle }
+
+text {
+  fill: var(--route);
+  font-size: 11px;
+  font-weight: 700;
+  text-anchor: middle;
+}
+
 .next circle { fill: var(--route) }
 .next text { fill: #0a1118 }
 
-.target { fill: var(--route); fill-opacity: 0.1; stroke: var(--route); stroke-width: 3; stroke-linejoin: round; filter: drop-shadow(0 0 6px var(--route)); animation: beckon 1.4s ease-in-out infinite alternate }
+.target {
+  fill: var(--route);
+  fill-opacity: 0.1;
+  stroke: var(--route);
+  stroke-width: 3;
+  stroke-linejoin: round;
+  filter: drop-shadow(0 0 6px var(--route));
+  animation: beckon 1.4s ease-in-out infinite alternate;
+}
+
 .eyed { fill-opacity: 0.25; animation: none }
 
 @keyframes beckon {

@@ -1,9 +1,35 @@
-.spiral { display: block; width: 100%; height: 100%; user-select: none }
+.spiral {
+  display: block;
+  width: 100%;
+  height: 100%;
+  user-select: none;
+}
 
-.place, .inlay { transition: rotate 600ms ease-in-out, scale 600ms ease-in-out, transform 600ms ease-in-out, opacity 600ms }
-.casing { fill: #0a1118; stroke: color-mix(in srgb, var(--metal) 55%, #0a1118); stroke-width: 4; stroke-linejoin: round }
-.plate { fill: #222c35; stroke: color-mix(in srgb, var(--metal) 45%, #0a1118); stroke-width: 1.4; stroke-linejoin: round; transition: fill 600ms }
-.ribs { fill: none; stroke: white; stroke-width: 0.6; opacity: 0.08 }
+.place, .inlay {
+  transition: rotate 600ms ease-in-out, scale 600ms ease-in-out, transform 600ms ease-in-out, opacity 600ms;
+}
+
+.casing {
+  fill: #0a1118;
+  stroke: color-mix(in srgb, var(--metal) 55%, #0a1118);
+  stroke-width: 4;
+  stroke-linejoin: round;
+}
+
+.plate {
+  fill: #222c35;
+  stroke: color-mix(in srgb, var(--metal) 45%, #0a1118);
+  stroke-width: 1.4;
+  stroke-linejoin: round;
+  transition: fill 600ms;
+}
+
+.ribs {
+  fill: none;
+  stroke: white;
+  stroke-width: 0.6;
+  opacity: 0.08;
+}
 
 .segment { animation: grow 600ms ease-in-out }
 .waiting .plate { fill: color-mix(in srgb, var(--ore) 14%, #18212a) }
@@ -13,8 +39,22 @@
 .spent .inlay, .too_late .inlay { opacity: 0.3 }
 .planned .plate { stroke: var(--route); stroke-dasharray: 3 3; fill-opacity: 0.55 }
 
-.window { fill: none; stroke: white; stroke-width: 1.8; stroke-linejoin: round; filter: drop-shadow(0 0 3px var(--metal)) }
-.gap { fill: var(--glass); stroke: var(--metal); stroke-width: 0.8; stroke-dasharray: 1 3; stroke-linecap: round }
+.window {
+  fill: none;
+  stroke: white;
+  stroke-width: 1.8;
+  stroke-linejoin: round;
+  filter: drop-shadow(0 0 3px var(--metal));
+}
+
+.gap {
+  fill: var(--glass);
+  stroke: var(--metal);
+  stroke-width: 0.8;
+  stroke-dasharray: 1 3;
+  stroke-linecap: round;
+}
+
 text { fill: #9db2c1; font-size: 8px; text-anchor: middle }
 .lip { fill: var(--metal); font-size: 10px; font-style: italic }
 

@@ -1,5 +1,11 @@
 .prompt { margin: 0; text-align: center }
-b { margin-right: 0.4rem; color: var(--muted-foreground); font-weight: 500; white-space: nowrap }
+
+b {
+  margin-right: 0.4rem;
+  color: var(--muted-foreground);
+  font-weight: 500;
+  white-space: nowrap;
+}
 
 /* There's room for two lines, so that the seafloor doesn't jump as the words change. */
 @media (max-width: 60rem) {
