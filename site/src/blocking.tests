@@ -1,7 +1,7 @@
 // Page tests of what happens when a snail's way is barred.
 import test_tabs { css }
 
-import ./page { advice, glowing, ground, open_record, plan_route, record_of, scores }
+import ./page { advice, glowing, ground, open_record, plan_route, record_of, scores, take_step }
 
 with test_tabs
 
@@ -27,7 +27,7 @@ test "a snail that can move isn't offered a rest" {
 test "a plan is cut short when the rival takes its next tile" {
   tab = open_record(record_of(1, none, "D2 D6 D3 D5 C2 D6 B2 E5 C3 D5"))
   plan_route(tab, ["B3", "C4"])
-  tab.click("Go to B3")
+  take_step(tab)
   plan_route(tab, ["C4", "C4"])
   expect advice(tab) == "Steel's move has cut your plan short."
   expect tab.count(css(".leg")) == 0 and not glowing(tab).has("C4")

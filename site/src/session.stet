@@ -40,7 +40,7 @@ pub live plan = Plan.along(@game, @planner, @routes[Int(@planner)])
 pub live is_computers_turn = not @is_finished and @game.mover() != @planner
 pub live can_plan = not @is_finished and not @plan.is_full()
 pub live targets: List<Tile> = if @can_plan { @plan.moves() } else { [] }
-pub live can_go = not @is_computers_turn and not @plan.steps.is_empty()
+pub live can_go = not @is_computers_turn and not hand_over.running and not @plan.steps.is_empty()
 
 pub live eyed_meal = if @eyed is some(tile) and @targets.has(tile) {
   some(@plan.floor.at(tile))
@@ -106,6 +106,14 @@ pub fn go() {
   route = @plan.route()
   set_route(route[1..])
   play(route[0])
+  hand_over()
+}
+
+// Two people share one Go button, so without this pause a double click would take a turn for each.
+action hand_over() {
+  restart if running
+
+  await sleep(400ms)
 }
 
 fn play(tile: Tile) {

@@ -94,6 +94,17 @@ test "two people take turns, and each keeps a plan of their own" {
   expect tab.is_visible("Go to D3")
 }
 
+test "pressing Go twice doesn't take the other person's turn too" {
+  tab = open_record(Record { seed: 1, skill: none })
+  plan_route(tab, ["D2", "D3"])
+  take_step(tab)
+  plan_route(tab, ["D6"])
+  tab.press("g")
+  tab.press("g")
+  expect label(tab, ".snail.steel") == "Steel, at D6"
+  expect label(tab, ".snail.brass:not(.imagined)") == "Brass, at D2"
+}
+
 test "a turn can be played with the sound on, and muting is remembered" {
   tab = open_tab("/")
   plan_route(tab, ["D2"])
