@@ -39,10 +39,10 @@ These hold for every position, in the rules under site/src/rules.
 - **Moves come exactly from the marked segments.** A move is accepted just when a marked segment leads to that free tile, or it's a rest by a blocked snail, and the game isn't over. A refused move changes nothing. Where each mineral leads is only tested.
 - **A blocked snail can always rest,** so there's a move in every game that isn't over.
 - A meal is marked on exactly the fifth, sixth and seventh turns after it's grazed.
-- The snails never share a tile, and they take turns, 20 each. Grazing turns that tile's mineral, and no other.
+- The snails never share a tile, and they take turns, 20 each. Grazing regrows that tile, and changes no other.
 - A snail scores just when its turn ends next to the vent, and the winner is the one with the higher score.
 - The first step that the mover can plan is exactly a move that it can make, and each planned step grows the planned shell by that tile's mineral.
-- The opponent weighs every legal move, and no other. It counts a sooner warm turn for more than a later one, and a meal that would come round after the last turn for nothing.
+- The opponent weighs every legal move, and no other. On its scale a sooner warm turn is worth more than a later one, and a new meal that would come round after the last turn adds nothing to a shell. How it adds up a path is only tested.
 
 ## What's only tested
 
