@@ -19,7 +19,7 @@ text {
 
 .target {
   fill: var(--route);
-  fill-opacity: 0.1;
+  fill-opacity: 0.06;
   stroke: var(--route);
   stroke-width: 3;
   stroke-linejoin: round;
@@ -27,10 +27,10 @@ text {
   animation: beckon 1.4s ease-in-out infinite alternate;
 }
 
-.eyed { fill-opacity: 0.25; animation: none }
+.eyed { fill-opacity: 0.05; stroke-width: 6; animation: none }
 
 @keyframes beckon {
-  to { stroke-opacity: 0.55; fill-opacity: 0.03 }
+  to { stroke-opacity: 0.55; fill-opacity: 0.02 }
 }
 
 @keyframes appear {
