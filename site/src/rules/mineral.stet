@@ -11,6 +11,13 @@ pub data Mineral { heading: Heading, gait: Gait = :crawl }
 
 // Where this movement ends, or none if that's in the vent or past the edge.
 pub fn Mineral.leads_from(self, start: Tile) -> Tile? {
+  // A crawl ends one tile along its heading and a leap two, whenever there's a tile there.
+  spec distance = if @gait == :leap { 2 } else { 1 }
+  claim every end: Tile {
+    (result == end)
+      == (end.q - start.q == distance * @heading.q and end.r - start.r == distance * @heading.r)
+  }
+
   // Following a mineral is never a way to stay put.
   claim result != start
 
@@ -18,11 +25,19 @@ pub fn Mineral.leads_from(self, start: Tile) -> Tile? {
 }
 
 pub fn Mineral.leads_into_vent(self, start: Tile) -> Bool {
+  claim if result { @leads_from(start) is none }
+
   start.q + @heading.q * @gait.tiles == 0 and start.r + @heading.r * @gait.tiles == 0
 }
 
 // What the vent lays down where this mineral has been grazed.
-pub fn Mineral.regrown(self) -> Mineral { Mineral { heading: @heading.turned(1), gait: @gait } }
+pub fn Mineral.regrown(self) -> Mineral {
+  // Its gait is the same, and its step is rotated by a sixth of a circle, clockwise.
+  claim result.gait == @gait
+  claim result.heading.q == -@heading.r and result.heading.r == @heading.q + @heading.r
+
+  Mineral { heading: @heading.turned(1), gait: @gait }
+}
 
 pub table ore(heading: Heading) -> Str {
   :east       => "sulfur"

@@ -16,6 +16,13 @@ pub table Heading | q: Int | r: Int | label: Str {
 // The heading that's this many sixths of a circle further clockwise.
 pub fn Heading.turned(self, sixths: u8) -> Heading { Heading.all[(Int(self) + sixths) % 6] }
 
+// East is one tile along a row, and each heading is the one before it, rotated by a sixth of a
+// circle. That leaves only one way to fill in the table's numbers.
+pub proof fn headings_go_clockwise(heading: Heading) {
+  claim Heading.east.q == 1 and Heading.east.r == 0
+  claim heading.turned(1).q == -heading.r and heading.turned(1).r == heading.q + heading.r
+}
+
 pub type Coordinate = Int where -radius <= it <= radius
 
 // The vent isn't a Tile, and nor is anything past the edge, so no snail can be in either.
@@ -25,6 +32,10 @@ Tile is Json
 fn is_tile(q: Coordinate, r: Coordinate) -> Bool { (q != 0 or r != 0) and (q + r).abs() <= radius }
 
 pub fn Tile.at(q: Int, r: Int) -> Tile? {
+  // The tiles are the three rings around the vent.
+  claim (result is not none) == (1 <= max(max(q.abs(), r.abs()), (q + r).abs()) <= 3)
+  claim if result is some(tile) { tile.q == q and tile.r == r }
+
   (column, row) = (try Coordinate.of(q), try Coordinate.of(r))
   if is_tile(column, row) { Tile { q: column, r: row } } else { none }
 }
