@@ -16,6 +16,8 @@ pub table Side | label: Str {
 }
 
 pub fn Side.rival(self) -> Side {
+  claim result != self
+
   if self == :brass { :steel } else { :brass }
 }
 
@@ -30,9 +32,16 @@ pub type Game { pub readonly floor: Seafloor, pub readonly brass: Snail, pub rea
   claim @brass.tile != @steel.tile
   // They take turns, with Brass first, and neither gets an extra one.
   claim 0 <= @brass.trail.size - @steel.trail.size <= 1 and @brass.trail.size <= turn_count
+  // No method, even one that's added later, can do more to a game than make one legal move.
+  claim every method {
+    identical(self, old self) or any tile: Tile { is_one_move_on(old self, tile, self) }
+  }
 
 // The snails start in opposite corners, and each one's shell is the other's turned half a circle.
 pub fn Game.new(seed: Seed) -> Game {
+  claim result.brass.trail.is_empty() and result.steel.trail.is_empty()
+  claim result.brass.warmth() == 0 and result.steel.warmth() == 0
+
   var rng = random.new(seed)
   floor = Seafloor.scattered(edit rng)
   headings = hatchling_headings(edit rng)
@@ -61,14 +70,39 @@ fn hatchling_headings(edit rng: random.Rng) -> List<Heading> {
 }
 
 pub fn Game.snail(self, side: Side) -> read Snail {
+  claim if side == :brass { identical(result, @brass) }
+  claim if side == :steel { identical(result, @steel) }
+
   if side == :brass { @brass } else { @steel }
 }
 
 pub fn Game.mover(self) -> Side {
+  claim (result == :brass) == (@moves_made() % 2 == 0)
+
   if @brass.trail.size == @steel.trail.size { :brass } else { :steel }
 }
 
-pub fn Game.is_over(self) -> Bool { @steel.trail.size == turn_count }
+pub fn Game.is_over(self) -> Bool {
+  claim result == (@brass.trail.size == 20 and @steel.trail.size == 20)
+
+  @steel.trail.size == turn_count
+}
+
+// The turns that both snails have taken.
+pub spec fn Game.moves_made(self) -> Int { @brass.trail.size + @steel.trail.size }
+
+// Whether `next` is this game after its mover has made a legal move to this tile.
+pub spec fn is_one_move_on(game: Game, tile: Tile, next: Game) -> Bool {
+  side = game.mover()
+  game.moves().has(tile)
+    and next.snail(side).trail == game.snail(side).trail + [tile]
+    and next.snail(side).shell.segments == game.snail(side).shell.segments + [game.floor.at(tile)]
+    and identical(next.snail(side.rival()), game.snail(side.rival()))
+    and (every place: Tile {
+      next.floor.at(place)
+        == if place == tile { game.floor.at(tile).regrown() } else { game.floor.at(place) }
+    })
+}
 
 // The tiles on which the mover can end this turn.
 pub fn Game.moves(self) -> List<Tile> {
@@ -86,7 +120,7 @@ pub fn Game.play(edit self, tile: Tile) -> Bool {
   spec is_allowed = snail.can_reach(before, rival.tile, tile)
     or (tile == before.tile and snail.is_blocked(before, rival.tile))
   claim result == (is_allowed and not (old self).is_over())
-  claim if not result { identical(self, old self) }
+  claim if result { is_one_move_on(old self, tile, self) } else { identical(self, old self) }
 
   // The mover ends on that tile, and its shell gains what was lying there, at the lip.
   claim if result {

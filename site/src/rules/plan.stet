@@ -23,6 +23,14 @@ pub type Plan {
   claim @steps.size <= horizon and @snail.trail.size <= turn_count
 
 pub fn Plan.new(game: Game, side: Side) -> Plan {
+  // It starts from the game as it is.
+  claim identical(result.snail, game.snail(side)) and identical(result.floor, game.floor)
+  claim result.steps.is_empty()
+
+  // The rival is in the way only if it won't move before this side's first step.
+  claim if side == game.mover() { result.rival == game.snail(side.rival()).tile }
+  claim if side != game.mover() { result.rival is none }
+
   rival = if game.mover() == side { some(game.snail(side.rival()).tile) } else { none }
   Plan { snail: game.snail(side), floor: game.floor, rival, steps: [] }
 }

@@ -14,6 +14,8 @@ pub const hatchling_size = whorl + 1
 // that a shell can go through.
 pub type Shell { pub readonly segments: List<Mineral> }
   claim @segments.size >= hatchling_size
+  // No method, even one that's added later, can change or drop a segment that has grown.
+  claim every method { (old @segments).is_prefix_of(@segments) }
 
 pub fn Shell.new(take segments: List<Mineral>) -> Shell {
   require segments.size == hatchling_size

@@ -13,6 +13,8 @@ pub type Snail {
 }
   // The shell has one segment for every turn, including each rest.
   claim @shell.segments.size == hatchling_size + @trail.size
+  // It's where its last turn ended.
+  claim if @trail.last() is some(last) { @tile == last }
 
 pub fn Snail.new(tile: Tile, take shell: Shell) -> Snail {
   require shell.segments.size == hatchling_size
@@ -25,6 +27,10 @@ pub fn Snail.warmth(self) -> Int { @trail.count(tile => tile.is_beside_vent()) }
 
 // Where a mineral would take this snail, or none if the vent, the edge or the rival is there.
 pub fn Snail.landing(self, mineral: Mineral, rival: Tile?) -> Tile? {
+  claim every tile: Tile {
+    (result == tile) == (mineral.leads_from(@tile) == tile and tile != rival)
+  }
+
   tile = try mineral.leads_from(@tile)
   if tile == rival { none } else { tile }
 }
