@@ -117,9 +117,7 @@ pub fn Game.play(edit self, tile: Tile) -> Bool {
   spec side = (old self).mover()
   spec before = (old self).snail(side)
   spec rival = (old self).snail(side.rival())
-  spec is_allowed = snail.can_reach(before, rival.tile, tile)
-    or (tile == before.tile and snail.is_blocked(before, rival.tile))
-  claim result == (is_allowed and not (old self).is_over())
+  claim result == (snail.can_end_on(before, rival.tile, tile) and not (old self).is_over())
   claim if result { is_one_move_on(old self, tile, self) } else { identical(self, old self) }
 
   // The mover ends on that tile, and its shell gains what was lying there, at the lip.

@@ -21,6 +21,8 @@ pub type Plan {
 }
   // A plan never runs past the horizon, or the end of the game.
   claim @steps.size <= horizon and @snail.trail.size <= turn_count
+  // The rival has moved by the second step, so it's never an obstacle after the first.
+  claim @steps.is_empty() or @rival is none
 
 pub fn Plan.new(game: Game, side: Side) -> Plan {
   // It starts from the game as it is.
@@ -37,8 +39,19 @@ pub fn Plan.new(game: Game, side: Side) -> Plan {
 
 // The plan that follows this route for as long as the shell allows.
 pub fn Plan.along(game: Game, side: Side, route: [Tile]) -> Plan {
+  // It keeps the start of the route, and stops only at a step that can't be taken.
+  claim result.route().is_prefix_of(route)
+  claim result.steps.size == route.size or not result.moves().has(route[result.steps.size])
+
+  // If the mover has planned a step, the game will accept it.
+  claim if side == game.mover() and result.steps.first() is some(step) { game.moves().has(step.to) }
+
   var plan = Plan(game, side)
-  for tile in route {
+  for at, tile in route {
+    invariant plan.route() == route[..at]
+    invariant at > 0 or identical(plan, Plan(game, side))
+    invariant if at > 0 and side == game.mover() { game.moves().has(route[0]) }
+
     if not plan.extend(tile) { break }
   }
 
@@ -54,6 +67,12 @@ pub fn Plan.is_full(self) -> Bool { @steps.size == horizon or @snail.trail.size 
 
 // The tiles on which the next step can end.
 pub fn Plan.moves(self) -> List<Tile> {
+  // They follow the same rule as real moves do, but from the planned shell.
+  spec has_room = @steps.size < 8 and @snail.trail.size < 20
+  claim every tile: Tile {
+    result.has(tile) == (has_room and snail.can_end_on(@snail, @rival, tile))
+  }
+
   if @is_full() { [] } else { @snail.moves(@rival) }
 }
 
@@ -72,7 +91,19 @@ pub fn Plan.extend(edit self, tile: Tile) -> Bool {
     @snail.shell.segments == old @snail.shell.segments + [(old @floor).at(tile)]
   }
 
-  claim if result { @snail.tile == tile and @steps.size == old @steps.size + 1 }
+  // The step is listed with its turn and its meal.
+  spec step = Step {
+    turn: old @snail.trail.size + 1,
+    from: old @snail.tile,
+    to: tile,
+    meal: (old @floor).at(tile),
+  }
+
+  claim if result { @snail.tile == tile and @steps == old @steps + [step] }
+
+  // That tile regrows on the planned seafloor, and no other changes.
+  claim if result { @floor.at(tile) == step.meal.regrown() }
+  claim every other: Tile { other == tile or @floor.at(other) == (old @floor).at(other) }
 
   if not @moves().has(tile) { return false }
   @steps.push(Step {
@@ -90,11 +121,43 @@ pub fn Plan.extend(edit self, tile: Tile) -> Bool {
 // This plan, filled out with the steps that make it warmest. Of those that are equally warm, it
 // takes the one that leaves the best shell.
 pub fn Plan.completed(self) -> Plan {
+  claim @steps.is_prefix_of(result.steps) and result.is_full()
+
+  // No other way to go on is warmer.
+  claim every route: [Tile] { @warm_steps_after(route) <= result.warm_steps() }
+
   completions = @moves().map(tile => @extended(tile).completed())
-  completions.max_by(plan => (plan.warm_steps(), foresight.outlook(plan.snail))) else self
+  best =
+    completions.max_by(plan => (plan.warm_steps(), foresight.outlook(plan.snail))) else return self
+
+  prove every other in completions { other.warm_steps() <= best.warm_steps() }
+  prove every other in completions { @steps.is_prefix_of(other.steps) and other.is_full() }
+  prove @steps.is_prefix_of(best.steps)
+  prove @warm_steps() <= best.warm_steps()
+  prove every i, tile in @moves() {
+    every route: [Tile] {
+      @extended(tile).warm_steps_after(route) <= completions[i].warm_steps()
+    }
+  }
+
+  prove every tile in @moves() {
+    every route: [Tile] { @extended(tile).warm_steps_after(route) <= best.warm_steps() }
+  }
+
+  best
+}
+
+// How many warm steps this plan would have, if it went on along as much of the route as it could.
+spec fn Plan.warm_steps_after(self, route: [Tile]) -> Int {
+  if route.is_empty() or not @moves().has(route[0]) { return @warm_steps() }
+  @extended(route[0]).warm_steps_after(route[1..])
 }
 
 fn Plan.extended(self, tile: Tile) -> Plan {
+  require @moves().has(tile)
+  claim never panics
+  claim @steps.is_prefix_of(result.steps)
+
   var longer = copy self
   if not longer.extend(tile) { panic("only legal steps are tried") }
   longer

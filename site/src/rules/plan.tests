@@ -59,3 +59,13 @@ test "a suggestion keeps the steps that were already planned" {
   plan = Plan.along(Game(1), :brass, [at(-2, 0), at(-1, 0)]).completed()
   expect plan.route()[..2] == [at(-2, 0), at(-1, 0)] and plan.steps.size == horizon
 }
+
+test "the rival doesn't block a side that has to wait for it to move" {
+  // Brass is to move, so it may have left D5 by the time that Steel gets there.
+  position = Game.set_up(
+    Seafloor.covered_in(crawl(:east)),
+    hatchling(at(1, 0), [crawl(:south_east)]),
+    hatchling(at(2, 0), [crawl(:west)]),
+  )
+  expect Plan(position, :steel).moves() == [at(1, 0)]
+}

@@ -49,6 +49,10 @@ pub spec fn is_blocked(snail: Snail, rival: Tile?) -> Bool {
   every tile: Tile { not can_reach(snail, rival, tile) }
 }
 
+pub spec fn can_end_on(snail: Snail, rival: Tile?, tile: Tile) -> Bool {
+  can_reach(snail, rival, tile) or (tile == snail.tile and is_blocked(snail, rival))
+}
+
 // The tiles on which this turn can end, each listed once.
 pub fn Snail.moves(self, rival: Tile?) -> List<Tile> {
   // It can go exactly where its marked segments lead, and can rest exactly when it's blocked.
