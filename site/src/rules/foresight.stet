@@ -25,8 +25,9 @@ pub proof fn sooner_is_better(tile: Tile, sooner: Wait, later: Wait) {
 // The rule for a shell's worth, stated by turn numbers. This is the worth of the best path that
 // starts from `tile` on `turn`, as it's judged on the turn `now`.
 pub spec fn path_worth(segments: [Mineral], now: Int, turn: Int, tile: Tile) -> Int {
+  require now <= turn
   decreases (max(21 - turn, 0), 2)
-  claim result >= 0
+  claim 0 <= result <= 100 * max(21 - turn, 0)
 
   // Nothing counts after the game, or once the last segment has gone by.
   if turn < 1 or turn > 20 or turn - 1 >= segments.size { return 0 }
@@ -47,8 +48,9 @@ pub spec fn path_worth(segments: [Mineral], now: Int, turn: Int, tile: Tile) -> 
 
 // The same, if the snail follows this segment first. It's -1 if the snail can't.
 spec fn segment_worth(segments: [Mineral], now: Int, turn: Int, tile: Tile, index: Int) -> Int {
-  require turn <= 20
+  require now <= turn <= 20
   decreases (max(21 - turn, 0), 1)
+  claim result <= 100 * (21 - turn)
 
   if not (0 <= index < segments.size) { return -1 }
   next = segments[index].leads_from(tile) else return -1
@@ -58,9 +60,9 @@ spec fn segment_worth(segments: [Mineral], now: Int, turn: Int, tile: Tile, inde
 // The worth of ending a turn on this tile, and going on from there. A warm turn loses a tenth for
 // each turn of waiting.
 spec fn arrival_worth(segments: [Mineral], now: Int, turn: Int, tile: Tile) -> Int {
-  require turn <= 20
+  require now <= turn <= 20
   decreases (max(21 - turn, 0), 0)
-  claim result >= 0
+  claim 0 <= result <= 100 * (21 - turn)
 
   warmth = if tile.is_beside_vent() { max(100 - 10 * (turn - now), 0) } else { 0 }
   warmth + path_worth(segments, now, turn + 1, tile)
@@ -69,6 +71,7 @@ spec fn arrival_worth(segments: [Mineral], now: Int, turn: Int, tile: Tile) -> I
 // What a snail has in store, if only its first `grown` segments count.
 pub spec fn shell_worth(snail: Snail, grown: Int) -> Int {
   require 0 <= grown <= snail.shell.segments.size
+  claim 0 <= result <= 100 * turn_count
 
   now = snail.trail.size + 1
   path_worth(snail.shell.segments[..grown], now, now, snail.tile)

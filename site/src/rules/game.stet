@@ -150,6 +150,18 @@ pub fn Game.play(edit self, tile: Tile) -> Bool {
   true
 }
 
+// The game as it would be after a legal move.
+pub fn Game.after(self, tile: Tile) -> Game {
+  require @moves().has(tile)
+  claim never panics
+  claim is_one_move_on(self, tile, result)
+  claim result.moves_made() == @moves_made() + 1 and result.mover() == @mover().rival()
+
+  var next = copy self
+  if not next.play(tile) { panic("only legal moves are tried") }
+  next
+}
+
 // How the game ended, or none while it's still going.
 pub fn Game.outcome(self) -> Outcome? {
   claim (result is none) == (@brass.trail.size < turn_count or @steel.trail.size < turn_count)
