@@ -1,6 +1,8 @@
 import widgets/tooltips
 
+import ./current
 import ./keys
+import ./rules/contest { Contest }
 import ./rules/game { Side }
 import ./rules/plan { Plan }
 import ./session
@@ -16,6 +18,10 @@ import ./views/panel { Panel }
 import ./views/snow { Snow }
 import ./views/status { Status }
 import ./views/timeline { Timeline }
+
+// The page can only come by another game by starting a new one, or by resuming the saved one.
+claim never uses Contest.new except [current.start, current.resumed]
+claim never uses Contest.resumed except [current.resumed]
 
 view Page() {
   var is_setting_up = false

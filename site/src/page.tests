@@ -29,6 +29,10 @@ pub fn open_saved(text: Str) -> BrowserTab {
   tab
 }
 
+pub fn saved_game(tab: BrowserTab) -> Record? {
+  json.try_decode<Record>(try tab.stored(:local, "game"))
+}
+
 pub fn ground(name: Str) -> Text { css("[data-tile={name}]") }
 
 pub fn plan_route(tab: BrowserTab, names: [Str]) {

@@ -1,10 +1,8 @@
-// The game that's being played, and what each player has planned.
-import storage
-
-import ./rules/game { Seed, Side, max_seed }
+// The game as the page shows it, and what each player has planned.
+import ./current
+import ./rules/game { Seed, Side }
 import ./rules/opponent { Skill }
 import ./rules/plan { Plan }
-import ./rules/record { Record }
 import ./rules/tile { Tile }
 import ./sound
 
@@ -14,10 +12,6 @@ const thinking_time = 900ms
 // Something that the player should be told, until they next do anything.
 pub type Notice = out_of_reach(Tile) | not_blocked | plan_cut
 
-// Each tab plays its own game, and the one that was played last is kept for the next visit.
-live saved = storage.slot<Record?>("game", none)
-
-pub var record = resumed(@saved.value)
 pub var notice: Notice? = none
 
 // The tile that the pointer or the focus is on, whose mineral is previewed at the lip.
@@ -29,15 +23,22 @@ var routes: [List<Tile>; 2] = [[], []]
 // Once a game is finished, the page can show it as it was after fewer moves.
 var looking_back_to: Int? = none
 
-pub live is_finished = @record.is_finished()
+pub live record = current.contest.record
+pub live is_finished = current.contest.game.is_over()
 pub live moves_shown = @looking_back_to else @record.moves.size
-pub live game = @record.game_after(@moves_shown)
+
+pub live game = if @looking_back_to is some(count) {
+  @record.game_after(count)
+} else {
+  current.contest.game
+}
+
 pub live reasoning = @record.reasoning_after(@moves_shown)
 
 // The side whose plan is on show. Against the computer, that's always Brass.
 pub live planner: Side = if @record.skill is none { @game.mover() } else { :brass }
 pub live plan = Plan.along(@game, @planner, @routes[Int(@planner)])
-pub live is_computers_turn = not @is_finished and @game.mover() != @planner
+pub live is_computers_turn = current.contest.is_computers_turn()
 pub live can_plan = not @is_finished and not @plan.is_full()
 pub live targets: List<Tile> = if @can_plan { @plan.moves() } else { [] }
 pub live can_go = not @is_computers_turn and not hand_over.running and not @plan.steps.is_empty()
@@ -48,16 +49,8 @@ pub live eyed_meal = if @eyed is some(tile) and @targets.has(tile) {
   none
 }
 
-fn resumed(last: Record?) -> Record {
-  if last is some(kept) and kept.is_legal() { return kept }
-  Record { seed: random_seed(), skill: :hatchling }
-}
-
-pub fn random_seed() -> Seed { 1 + Random.below(max_seed) }
-
 pub fn start(seed: Seed, skill: Skill?) {
-  @record = Record { seed, skill }
-  @saved.set(@record)
+  current.start(seed, skill)
   @routes = [[], []]
   @looking_back_to = none
   @notice = none
@@ -105,7 +98,7 @@ pub fn go() {
   sound.wake()
   route = @plan.route()
   set_route(route[1..])
-  play(route[0])
+  if current.play(route[0]) { follow_move() }
   hand_over()
 }
 
@@ -116,10 +109,10 @@ action hand_over() {
   await sleep(400ms)
 }
 
-fn play(tile: Tile) {
-  sound.graze(@game.floor.at(tile), tile.is_beside_vent())
-  @record.moves.push(tile)
-  @saved.set(@record)
+// Sounds the move that has just been made, and brings the next player's plan up to date.
+fn follow_move() {
+  moved = @game.snail(@game.mover().rival())
+  sound.graze(moved.shell.segments[moved.shell.lip() - 1], moved.tile.is_beside_vent())
 
   // This move may have blocked the next player's route, or turned a mineral that it relied on.
   side = @game.mover()
@@ -132,6 +125,5 @@ task reply {
   run while @is_computers_turn
 
   await sleep(thinking_time)
-  skill = @record.skill else return
-  play(opponent.weigh(@game, skill)[0].tile)
+  if current.reply() { follow_move() }
 }

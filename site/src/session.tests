@@ -1,8 +1,10 @@
 import test_tabs { css, open_tab, wait }
 
 import ./page {
-  advice, glowing, label, open_game, open_record, open_saved, plan_route, scores, take_step,
+  advice, glowing, label, open_game, open_record, open_saved, plan_route, record_of, saved_game,
+  scores, take_step,
 }
+import ./rules/record { Record }
 
 with test_tabs
 
@@ -20,6 +22,32 @@ test "a game survives a reload, even while Steel is thinking" {
   expect scores(tab) == ["1", "0"]
   wait(1s)
   expect scores(tab) == ["1", "1"] and label(tab, ".snail.steel") == "Steel, at D5"
+}
+
+test "Steel replies at the skill that was chosen, before and after a reload" {
+  // On this seafloor, each skill has a different answer to Brass's second move.
+  (rival, answer) = each(("Hatchling", "E5"), ("Forager", "D5"), ("Ancient", "E6"))
+  tab = open_game()
+  tab.click("New game")
+  tab.click(rival)
+  tab.type("Seafloor", "172")
+  tab.click("Start")
+  if each(false, true) { tab.reload() }
+
+  plan_route(tab, ["D2", "D3"])
+  take_step(tab)
+  expect label(tab, ".snail.steel") == "Steel, at D6"
+  take_step(tab)
+  expect label(tab, ".snail.steel") == "Steel, at {answer}"
+  expect tab.texts(css(".reasoning .chosen"))[0].starts_with("Chosen: {answer} ")
+}
+
+test "each move is saved as it's made" {
+  tab = open_game()
+  plan_route(tab, ["D2", "D2"])
+  expect saved_game(tab) == record_of(1, :forager, "D2")
+  wait(1s)
+  expect saved_game(tab) == record_of(1, :forager, "D2 D6")
 }
 
 test "a damaged or illegal save gives a new game" {
@@ -51,6 +79,16 @@ test "a move in another tab leaves this one's game alone" {
   plan_route(tab, ["D2", "D2"])
   wait(1s)
   for each_tab in [tab, other] { expect each_tab.texts(css(".prompt b")) == ["Turn 2 of 20"] }
+}
+
+test "of two tabs, the last to move has its whole game saved" {
+  tab = open_record(record_of(1, none, "D2 D6"))
+  other = open_tab("/")
+  plan_route(other, ["C1", "C1"])
+  expect saved_game(tab) == record_of(1, none, "D2 D6 C1")
+  plan_route(tab, ["D3", "D3"])
+  expect saved_game(other) == record_of(1, none, "D2 D6 D3")
+  expect label(other, ".snail.brass") == "Brass, at C1"
 }
 
 test "a new game drops the plan, and the reply that Steel was about to make" {

@@ -9,26 +9,34 @@ import ./tile { Tile }
 pub data Record { seed: Seed, skill: Skill?, moves: List<Tile> = [] }
 Record is Json
 
-// A saved record may have been edited, so it's checked before it's trusted.
-pub fn Record.is_legal(self) -> Bool {
-  var replayed = Game(@seed)
-  for tile in @moves {
-    if not replayed.play(tile) { return false }
-  }
+// The game after these moves, or none if any of them is illegal.
+pub spec fn replay(start: Game, moves: [Tile]) -> Game? {
+  claim if result is some(end) { end.moves_made() == start.moves_made() + moves.size }
 
-  true
+  last = moves.last() else return start
+  before = try replay(start, moves[..moves.size - 1])
+  if before.moves().has(last) { before.after(last) } else { none }
 }
 
-pub fn Record.is_finished(self) -> Bool { @moves.size == 2 * game.turn_count }
+// The game after the first `count` moves, or none if any of them is illegal.
+pub fn Record.replayed(self, count: Size) -> Game? {
+  require count <= @moves.size
+  claim identical(result, replay(Game(@seed), @moves[..count]))
 
-// The game after the first `count` moves.
-pub fn Record.game_after(self, count: Size) -> Game {
   var replayed = Game(@seed)
-  for tile in @moves[..count] {
-    if not replayed.play(tile) { panic("a record has only legal moves") }
+  for at, tile in @moves[..count] {
+    invariant identical(some(replayed), replay(Game(@seed), @moves[..at]))
+
+    if not replayed.moves().has(tile) { return none }
+    replayed = replayed.after(tile)
   }
 
   replayed
+}
+
+// The same, for a record that's known to be legal.
+pub fn Record.game_after(self, count: Size) -> Game {
+  @replayed(count) else panic("a record has only legal moves")
 }
 
 // How the computer weighed its last turn among the first `count` moves, with its choice first.

@@ -1,6 +1,7 @@
 // The dialog in which to choose a rival and a seafloor.
 import widgets/dialog
 
+import ../current
 import ../rules/game { Seed }
 import ../rules/opponent { Skill }
 import ../session
@@ -16,7 +17,7 @@ table describe(skill: Skill?) -> Str {
 
 pub view NewGame(on.close) {
   var skill = session.record.skill
-  var seed: Seed? = session.random_seed()
+  var seed: Seed? = current.random_seed()
 
   fn begin() {
     session.start(@seed else return, @skill)

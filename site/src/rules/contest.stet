@@ -1,0 +1,79 @@
+// The game in progress, with its record and who plays it.
+import ./game { Game, Seed, is_one_move_on }
+import ./opponent { Skill }
+import ./record { Record, replay }
+import ./tile { Tile }
+
+pub type Contest { pub readonly record: Record, pub readonly game: Game }
+  // The record has only legal moves, and they lead to this game.
+  claim identical(some(@game), replay(Game(@record.seed), @record.moves))
+  // No method, even one that's added later, can do more than add one legal move at the end.
+  claim every method {
+    identical(self, old self) or any tile: Tile { has_gone_on(old self, tile, self) }
+  }
+
+pub spec fn has_gone_on(before: Contest, tile: Tile, after: Contest) -> Bool {
+  after.record == Record { ..before.record, moves: before.record.moves + [tile] }
+    and is_one_move_on(before.game, tile, after.game)
+}
+
+pub fn Contest.new(seed: Seed, skill: Skill?) -> Contest {
+  claim result.record.seed == seed and result.record.skill == skill
+  claim result.record.moves.is_empty()
+
+  Contest { record: Record { seed, skill }, game: Game(seed) }
+}
+
+// A saved record may have been edited, so it's none if any move is illegal.
+pub fn Contest.resumed(record: Record) -> Contest? {
+  claim (result is none) == (replay(Game(record.seed), record.moves) is none)
+  claim if result is some(contest) { contest.record == record }
+
+  Contest { record, game: try record.replayed(record.moves.size) }
+}
+
+// Whatever is saved of a game is accepted again, and gives the same game.
+pub proof fn can_be_resumed(contest: Contest) {
+  claim Contest.resumed(contest.record) is some(again) and identical(again, contest)
+}
+
+pub fn Contest.is_computers_turn(self) -> Bool {
+  claim result == (@record.skill is not none and @record.moves.size % 2 == 1)
+
+  @record.skill is not none and @game.mover() == :steel
+}
+
+// Makes a person's move. Returns false, and changes nothing, if it's illegal or it's the computer's
+// turn.
+pub fn Contest.play(edit self, tile: Tile) -> Bool {
+  claim result == ((old @game).moves().has(tile) and not (old self).is_computers_turn())
+  claim if result { has_gone_on(old self, tile, self) } else { identical(self, old self) }
+
+  if @is_computers_turn() or not @game.moves().has(tile) { return false }
+  @advance(tile)
+  true
+}
+
+// Makes the computer's move. Returns false, and changes nothing, if it isn't its turn.
+pub fn Contest.reply(edit self) -> Bool {
+  claim result == (old self).is_computers_turn()
+  claim result or identical(self, old self)
+
+  // The move is the first choice of the skill that this game was started with.
+  claim if result and @record.skill is some(skill) {
+    has_gone_on(old self, opponent.weigh(old @game, skill)[0].tile, self)
+  }
+
+  if not @is_computers_turn() { return false }
+  skill = @record.skill else return false
+  @advance(opponent.weigh(@game, skill)[0].tile)
+  true
+}
+
+fn Contest.advance(edit self, tile: Tile) {
+  proved require @game.moves().has(tile)
+  claim has_gone_on(old self, tile, self)
+
+  @game = @game.after(tile)
+  @record.moves.push(tile)
+}
