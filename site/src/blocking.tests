@@ -1,7 +1,9 @@
 // Page tests of what happens when a snail's way is barred.
-import test_tabs { css }
+import test_tabs { css, wait }
 
-import ./page { advice, glowing, ground, open_record, plan_route, record_of, scores, take_step }
+import ./page {
+  advice, glowing, ground, label, open_record, plan_route, record_of, scores, take_step,
+}
 
 with test_tabs
 
@@ -31,4 +33,32 @@ test "a plan is cut short when the rival takes its next tile" {
   plan_route(tab, ["C4", "C4"])
   expect advice(tab) == "Steel's move has cut your plan short."
   expect tab.count(css(".leg")) == 0 and not glowing(tab).has("C4")
+}
+
+const chase = "D2 D6 D3 D5 D2 E5 C2 F4 D3 E4 E3"
+
+test "Steel's tile can be planned while it thinks, and the plan stands if it leaves" {
+  tab = open_record(record_of(1, :forager, chase))
+  expect advice(tab) == "Steel is thinking…" and label(tab, ".snail.steel") == "Steel, at E4"
+  expect glowing(tab) == ["E4", "F3"]
+  plan_route(tab, ["E4"])
+  wait(1s)
+  expect label(tab, ".snail.steel") == "Steel, at E5"
+  tab.click("Go to E4")
+  expect label(tab, ".snail.brass") == "Brass, at E4"
+}
+
+test "a step that was planned while Steel thought is dropped if it lands there" {
+  tab = open_record(record_of(1, :forager, "{chase} E5 E4"))
+  plan_route(tab, ["D5"])
+  expect tab.count(css(".leg")) == 1
+  wait(1s)
+  expect label(tab, ".snail.steel") == "Steel, at D5"
+  expect advice(tab) == "Steel's move has cut your plan short."
+  expect tab.count(css(".leg")) == 0 and glowing(tab) == ["E5"]
+}
+
+test "the waiting snail's segments aren't shown as blocked by the mover" {
+  tab = open_record(record_of(1, none, chase))
+  expect tab.texts(css(".brass .choice")) == ["to F3", "hits the vent", "to E4"]
 }

@@ -1,0 +1,41 @@
+import test_tabs { BrowserTab, css, wait }
+
+import ../page { glowing, ground, open_game, open_record, plan_route, record_of }
+
+with test_tabs
+
+// Whether the middle of this element is over that tile, and well clear of the next.
+fn is_drawn_on(tab: BrowserTab, selector: Str, name: Str) -> Bool {
+  (inner, outer) =
+    (tab.bounding_box(css(selector)), tab.bounding_box(css("[data-tile={name}] .ground")))
+  across = inner.x + inner.width / 2.0 - outer.x - outer.width / 2.0
+  down = inner.y + inner.height / 2.0 - outer.y - outer.height / 2.0
+  across.hypot(down) < outer.width / 3.0
+}
+
+test "the orange tiles are the six that score" {
+  tab = open_game()
+  expect tab.texts(css(".ring-1 .name")) == ["C3", "C4", "D3", "D5", "E3", "E4"]
+}
+
+test "the tiles, the snails and the glow are drawn where the rules have them" {
+  tab = open_record(record_of(1, :forager, "D2 D6 D3 D5 C2 E5"))
+  tab.resize(1280, 800)
+  wait(1s)
+  expect is_drawn_on(tab, ".snail.brass .figure", "C2")
+  expect is_drawn_on(tab, ".snail.steel .figure", "E5")
+  expect glowing(tab) == ["B1", "B2", "C1"]
+  for name in glowing(tab) { expect is_drawn_on(tab, "[data-target={name}]", name) }
+
+  // East is to the right, and south is down.
+  [a1, d1, d7, g4] = ["A1", "D1", "D7", "G4"].map(name => tab.bounding_box(ground(name)))
+    else panic("there are four")
+  expect d1.x < a1.x < g4.x < d7.x and a1.y < d1.y < g4.y
+}
+
+test "a snail on the seafloor carries its own shell" {
+  tab = open_record(record_of(1, :forager, "D2 D6 D3"))
+  expect tab.count(css(".snail.brass .segment")) == 9
+    and tab.count(css(".snail.steel .segment")) == 8
+  expect tab.count(css(".snail.brass .gain")) == 1 and tab.count(css(".snail.steel .gain")) == 0
+}
