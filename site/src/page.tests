@@ -8,6 +8,10 @@ import ./rules/opponent { Skill }
 import ./rules/record { Record }
 import ./rules/tile { all_tiles }
 
+// A whole game on that seafloor, between Suggest and the Forager.
+pub const long_game = "D2 D6 D3 D5 D2 E5 C2 F4 D3 E4 E3 E5 E4 D5 E5 C4 E6 D5 C5 D3 "
+  + "A3 C3 B4 D3 B5 C3 C5 D3 D5 C3 E4 D3 E3 C3 D3 C4 E3 C3 D3 C4"
+
 pub fn open_game() -> BrowserTab { open_record(Record { seed: 1, skill: :forager }) }
 
 // `moves` has the names of tiles, with spaces between them.

@@ -25,6 +25,9 @@ pub fn Mineral.leads_from(self, start: Tile) -> Tile? {
 }
 
 pub fn Mineral.leads_into_vent(self, start: Tile) -> Bool {
+  // The vent is at 0, 0.
+  spec distance = if @gait == :leap { 2 } else { 1 }
+  claim result == (start.q == -distance * @heading.q and start.r == -distance * @heading.r)
   claim if result { @leads_from(start) is none }
 
   start.q + @heading.q * @gait.tiles == 0 and start.r + @heading.r * @gait.tiles == 0

@@ -67,6 +67,17 @@ pub spec fn true_merit(game: Game, tile: Tile, skill: Skill) -> Int {
   -forecast(game.after(tile), turns - 1)
 }
 
+// Whether the figures on show are those of the meal that this move would give.
+pub spec fn describes_its_meal(appraisal: Appraisal, game: Game) -> Bool {
+  require game.moves().has(appraisal.tile)
+
+  fed = game.after(appraisal.tile).snail(game.mover())
+  newest = fed.shell.segments.size - 1
+  appraisal.meal == fed.shell.segments[newest]
+    and appraisal.season == foresight.season_of(newest)
+    and appraisal.worth == shell_worth(fed, newest + 1) - shell_worth(fed, newest)
+}
+
 // Appraises each move that the mover has, with its choice first.
 pub fn weigh(game: Game, skill: Skill) -> List<Appraisal> {
   // It looks at every legal move, and at nothing else.
@@ -75,6 +86,7 @@ pub fn weigh(game: Game, skill: Skill) -> List<Appraisal> {
   }
 
   claim every appraisal in result { game.moves().has(appraisal.tile) }
+  claim every appraisal in result { describes_its_meal(appraisal, game) }
 
   // At every skill, the merit that picks the move counts both shells, and it picks the highest.
   claim every appraisal in result {
@@ -108,12 +120,7 @@ fn appraise(game: Game, tile: Tile, skill: Skill) -> Appraisal {
   claim result.tile == tile
   claim result.merit
     == true_merit(game, tile, skill) + misjudgment(game.brass.trail.size, tile, skill)
-
-  // The figures on show are those of the meal that this move would give.
-  spec fed = game.after(tile).snail(game.mover())
-  spec newest = fed.shell.segments.size - 1
-  claim result.meal == fed.shell.segments[newest] and result.season == foresight.season_of(newest)
-  claim result.worth == shell_worth(fed, newest + 1) - shell_worth(fed, newest)
+  claim describes_its_meal(result, game)
 
   next = game.after(tile)
   Appraisal {

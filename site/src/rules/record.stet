@@ -36,6 +36,9 @@ pub fn Record.replayed(self, count: Size) -> Game? {
 
 // The same, for a record that's known to be legal.
 pub fn Record.game_after(self, count: Size) -> Game {
+  require count <= @moves.size
+  claim identical(some(result), replay(Game(@seed), @moves[..count]))
+
   @replayed(count) else panic("a record has only legal moves")
 }
 

@@ -1,14 +1,11 @@
 import test_tabs { BrowserTab, css, wait }
 
 import ../page {
-  advice, glowing, ground, label, open_game, open_record, record_of, scores, take_step,
+  advice, glowing, ground, label, long_game, open_game, open_record, record_of, scores, take_step,
 }
 import ../rules/record { Record }
 
 with test_tabs
-
-const long_game = "D2 D6 D3 D5 D2 E5 C2 F4 D3 E4 E3 E5 E4 D5 E5 C4 E6 D5 C5 D3 "
-  + "A3 C3 B4 D3 B5 C3 C5 D3 D5 C3 E4 D3 E3 C3 D3 C4 E3 C3 D3 C4"
 
 fn open_finished() -> BrowserTab { open_record(record_of(1, :forager, long_game)) }
 

@@ -1,6 +1,8 @@
 import test_tabs { css }
 
-import ../page { ground, label, open_game, plan_route, take_step }
+import ../page {
+  ground, label, long_game, open_game, open_record, plan_route, record_of, take_step,
+}
 
 with test_tabs
 
@@ -33,4 +35,18 @@ test "Steel shows the meals that it weighed, with the one that it took first" {
   // That stays on show while Steel thinks about its next move.
   plan_route(tab, ["C2", "C2"])
   expect tab.texts(css(".reasoning li")) == ["Chosen: D5 +0.5", "E6 +0.0"]
+}
+
+test "when looking back, the chosen meal is always that of Steel's latest move" {
+  names = long_game.words().list()
+  tab = open_record(record_of(1, :forager, long_game))
+  for count in [2, 3, 12, 13, 38, 39] {
+    tab.type("Drag to look back", "{count}")
+    latest = names[count / 2 * 2 - 1]
+    expect label(tab, ".snail.steel") == "Steel, at {latest}"
+    expect tab.texts(css(".reasoning .chosen"))[0].starts_with("Chosen: {latest} ")
+  }
+
+  tab.type("Drag to look back", "1")
+  expect tab.count(css(".reasoning .chosen")) == 0
 }
