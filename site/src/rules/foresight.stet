@@ -107,6 +107,8 @@ fn outlook_up_to(snail: Snail, end: Int) -> Int {
 fn best_path(coming: [Mineral], tile: Tile, wait: Int, turns_left: Int) -> Int {
   require wait >= 0 and coming.size <= whorl + 1
   claim 0 <= result <= 100 * max(min(turns_left, coming.size) - wait, 0)
+
+  // This is the rule's worth, for any shell that `coming` could have been cut from.
   claim every segments: [Mineral] {
     now = 21 - turns_left
     if 1 <= now <= 20
@@ -176,6 +178,7 @@ proof fn newest_segment_adds(segments: [Mineral], turn: Int, tile: Tile) {
   claim if turn >= now + 6 { with_it <= 40 }
   claim if turn >= now + 7 { with_it == 0 }
 
+  // By induction, from each tile on which this turn could end.
   if turn <= 20 and turn - 1 < segments.size {
     newest_segment_adds(segments, turn + 1, tile)
     if segments[turn - 1].leads_from(tile) is some(next) {

@@ -167,7 +167,6 @@ fn search(game: Game, depth: Int, low: Int, high: Int) -> Int {
     invariant low <= best < high and best <= max(forecast(game, depth), low)
     invariant every tried in game.moves()[..at] { -forecast(game.after(tried), depth - 1) <= best }
 
-    prove -forecast(game.after(tile), depth - 1) <= forecast(game, depth)
     best = max(best, -search(game.after(tile), depth - 1, -high, -best))
     if best >= high { break }
   }

@@ -130,10 +130,7 @@ pub fn Plan.completed(self) -> Plan {
   best =
     completions.max_by(plan => (plan.warm_steps(), foresight.outlook(plan.snail))) else return self
 
-  prove every other in completions { other.warm_steps() <= best.warm_steps() }
-  prove every other in completions { @steps.is_prefix_of(other.steps) and other.is_full() }
-  prove @steps.is_prefix_of(best.steps)
-  prove @warm_steps() <= best.warm_steps()
+  // Every route begins with one of the moves, and that move's completion is at least as warm.
   prove every i, tile in @moves() {
     every route: [Tile] {
       @extended(tile).warm_steps_after(route) <= completions[i].warm_steps()
