@@ -1,6 +1,8 @@
 import test_tabs { css, wait }
 
-import ./page { advice, glowing, ground, label, open_game, plan_route, scores, take_step }
+import ./page {
+  advice, glowing, ground, label, open_game, open_record, plan_route, record_of, scores, take_step,
+}
 
 with test_tabs
 
@@ -27,6 +29,21 @@ test "the glowing tiles and the buttons are where the marked segments lead" {
   plan_route(tab, ["D3"])
   expect glowing(tab) == ["C2", "D2"]
   expect tab.texts(css(".brass .choice")) == ["hits the vent", "to C2", "to D2"]
+}
+
+test "each marked segment's button plans the step that it names" {
+  tab = open_record(record_of(1, :forager, "D2 D6 D3 D5 D2 E5"))
+  (place, name) = each((1, "C1"), (2, "D1"), (3, "C2"))
+  button = css(".brass .choice:nth-child({place})")
+  expect tab.texts(button) == ["to {name}"]
+  tab.click(button)
+  expect label(tab, ".leg") == "Turn 4: D2 to {name}"
+}
+
+test "the rival's segments can't be pressed" {
+  tab = open_game()
+  expect tab.texts(css(".steel .choice:nth-child(2)")) == ["to D6"]
+  expect tab.is_disabled(css(".steel .choice:nth-child(2)"))
 }
 
 test "planning grows a ghost of the shell, but doesn't move or score" {

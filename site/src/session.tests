@@ -132,6 +132,23 @@ test "two people take turns, and each keeps a plan of their own" {
   expect tab.is_visible("Go to D3")
 }
 
+test "with a friend, nobody replies for Steel, and the page plans from Steel's shell" {
+  tab = open_game()
+  tab.click("New game")
+  expect tab.is_checked("Forager")
+  tab.click("A friend")
+  tab.type("Seafloor", "1")
+  tab.click("Start")
+  plan_route(tab, ["D2", "D2"])
+  wait(5s)
+  expect label(tab, ".snail.steel") == "Steel, at D7"
+  expect tab.texts(css(".prompt b")) == ["Turn 1 of 20"]
+  expect tab.texts(css(".when")).first() == "Turn 1"
+
+  tab.click(css("[data-turn='1'] .offer:nth-child(2)"))
+  expect label(tab, ".snail.imagined") == "Steel, planned at D6"
+}
+
 test "pressing Go twice doesn't take the other person's turn too" {
   tab = open_record(Record { seed: 1, skill: none })
   plan_route(tab, ["D2", "D3"])

@@ -33,6 +33,14 @@ test "the tiles, the snails and the glow are drawn where the rules have them" {
   expect d1.x < a1.x < g4.x < d7.x and a1.y < d1.y < g4.y
 }
 
+test "a planned step's arrow points at the tile where it ends" {
+  tab = open_game()
+  plan_route(tab, ["D2"])
+
+  // The middle of D1 is at -259.8, and that of D2 is at -173.2.
+  expect tab.attribute(css(".leg .line"), "d") == "M-238.8 -6.9Q-216.5 -26.0 -194.2 -6.9"
+}
+
 test "a snail on the seafloor carries its own shell" {
   tab = open_record(record_of(1, :forager, "D2 D6 D3"))
   expect tab.count(css(".snail.brass .segment")) == 9

@@ -29,6 +29,11 @@ test "the result gives the winner, the scores and how they grew" {
   expect tab.attribute(css("polyline.brass"), "points")
     == "0,20 1,20 2,19 3,19 4,19 5,18 6,17 7,16 8,16 9,16 10,16 "
       + "11,16 12,16 13,16 14,16 15,15 16,14 17,13 18,12 19,11 20,10"
+
+  // Steel was cold on turns 1, 3, 4 and 6.
+  expect tab.attribute(css("polyline.steel"), "points")
+    == "0,20 1,20 2,19 3,19 4,19 5,18 6,18 7,17 8,16 9,15 10,14 "
+      + "11,13 12,12 13,11 14,10 15,9 16,8 17,7 18,6 19,5 20,4"
 }
 
 // The first game in which Brass leads by this much, when each snail always takes its first move.
@@ -56,6 +61,18 @@ test "one warm turn decides the game, and equal scores share it" {
   expect open_record(finished_with_lead(lead)).texts(css(".verdict h2")) == [words]
 }
 
+test "each warm turn has its own pip" {
+  tab = open_finished()
+  turns = List.filled_by(20, i => i + 1)
+  warm = turns.filter(turn => tab.count(css(".brass .pips .warm:nth-child({turn})")) == 1)
+  expect warm == [2, 5, 6, 7, 15, 16, 17, 18, 19, 20]
+}
+
+test "between two people, the winner is named by its side" {
+  tab = open_record(Record { ..finished_with_lead(1), skill: none })
+  expect tab.texts(css(".verdict h2")) == ["Brass wins the vent"]
+}
+
 test "looking back shows an earlier position, in which nobody can move" {
   tab = open_finished()
   tab.type("Drag to look back", "11")
@@ -75,6 +92,7 @@ test "a retry starts the same seafloor afresh, even from a look back" {
   tab.type("Drag to look back", "11")
   tab.click("Retry this seafloor")
   expect tab.is_visible("Seafloor 1") and scores(tab) == ["0", "0"] and glowing(tab) == ["D2"]
+  expect tab.texts(css(".steel h2")) == ["Steel Forager"]
 }
 
 test "near the end, the page says that a meal won't come round in time" {
@@ -84,6 +102,7 @@ test "near the end, the page says that a meal won't come round in time" {
     .join("")
     .ends_with("but the game ends before it comes round.")
   expect tab.texts(css(".brass .due")) == ["too late", "too late", "turn 20", "turn 19", "turn 18"]
+  expect tab.count(css(".panel.brass .segment.too_late")) == 1
   expect tab.texts(css(".when")) == ["Turn 17", "Turn 18", "Turn 19", "Turn 20"]
   expect tab.texts(css(".reasoning li b")).all(worth => worth == "+0.0")
 }

@@ -88,6 +88,12 @@ test "a leap is drawn as one on its button, in the timeline and at the lip" {
   expect drawn_in(tab, "[data-turn='13'] .result") == "leap south-west"
 }
 
+test "the meals that Steel weighed are drawn as what lay on their tiles" {
+  tab = open_record(record_of(1, :forager, opening))
+  meals = [1, 2, 3].map(place => drawn_in(tab, ".reasoning li:nth-child({place})"))
+  expect meals == ["crawl south-west", "leap north-east", "crawl east"]
+}
+
 test "the rules show a crawl and then a leap" {
   tab = open_game()
   tab.click("How to play")
