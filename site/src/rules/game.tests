@@ -38,6 +38,16 @@ test "a seafloor has four crawls and two leaps for each heading" (seed: Seed, he
   expect minerals.count(mineral => mineral == leap(heading)) == 2
 }
 
+test "a seafloor's number always gives the same start" {
+  // Saved games have only the number and the moves, so another way to deal would lose them.
+  game = Game(9999)
+  minerals = tile.all_tiles.map(place => game.floor.at(place))
+  expect minerals.map(it => "{if it.gait == :leap { "L" } else { "" }}{Int(it.heading)}").join(" ")
+    == "5 2 L5 L3 4 L3 4 L2 3 L2 4 5 3 L5 5 0 2 L0 4 L1 2 1 0 L4 L4 1 0 1 L0 5 0 3 L1 2 1 3"
+  expect game.brass.shell.segments.map(it => it.heading.name).join(" ")
+    == "north_west north_east east east west south_west south_east"
+}
+
 test "both snails can be beside the vent on their second turn" (seed: Seed) {
   var game = Game(seed)
   for place in [at(-2, 0), at(2, 0), at(-1, 0), at(1, 0)] { expect game.play(place) }

@@ -69,6 +69,13 @@ test "the Hatchling gives a move more merit when its way to the vent comes round
   expect appraisal.merit - misjudgment(0, appraisal.tile, :hatchling) == merit
 }
 
+test "the first two skills do misjudge, by up to nearly all of their haze" {
+  skill = each(Skill.hatchling, Skill.forager)
+  errors = tile.all_tiles.map(place => misjudgment(1, place, skill))
+  expect errors.any(error => error < skill.haze / 4)
+    and errors.any(error => error > skill.haze * 3 / 4)
+}
+
 test "each skill looks as far ahead as it's said to" {
   set_time_limit(120s)
   (skill, turns) = each((Skill.hatchling, 1), (Skill.forager, 2), (Skill.ancient, 8))

@@ -33,9 +33,10 @@ test "a plan stops at the end of the game" {
   expect Plan(game_after(7, List.filled(34, u8(0))), :brass).completed().steps.size == 3
 }
 
-// Tries all 6,561 ways to pick one of three moves at each step.
-fn most_warm_steps(start: Plan) -> Int {
-  var most = 0
+// Tries all 6,561 ways to pick one of three moves at each step. Returns the most warm steps, and
+// the best outlook that a route with so many leaves.
+fn best_of_all_routes(start: Plan) -> (Int, Int) {
+  var best = (0, 0)
   for code in 0..3.pow(horizon) {
     var plan = copy start, rest = code
     while not plan.is_full() {
@@ -43,16 +44,17 @@ fn most_warm_steps(start: Plan) -> Int {
       rest /= 3
     }
 
-    most = max(most, plan.warm_steps())
+    best = max(best, (plan.warm_steps(), foresight.outlook(plan.snail)))
   }
 
-  most
+  best
 }
 
-test "no route is warmer than the suggested one" {
+test "no route is warmer than the suggested one, or as warm with a better shell" {
   (seed, turns) = each((1, 0), (2, 6), (3, 12), (4, 20), (5, 30))
   start = Plan(game_after(seed, List.filled(turns, u8(1))), :brass)
-  expect start.completed().warm_steps() == most_warm_steps(start)
+  suggested = start.completed()
+  expect (suggested.warm_steps(), foresight.outlook(suggested.snail)) == best_of_all_routes(start)
 }
 
 test "a suggestion keeps the steps that were already planned" {
