@@ -123,7 +123,8 @@ pub fn Plan.extend(edit self, tile: Tile) -> Bool {
 pub fn Plan.completed(self) -> Plan {
   claim @steps.is_prefix_of(result.steps) and result.is_full()
 
-  // No other way to go on is warmer.
+  // Its new steps can all be taken, and no other way to go on is warmer.
+  claim @allows(result.steps[@steps.size..])
   claim every route: [Tile] { @warm_steps_after(route) <= result.warm_steps() }
 
   completions = @moves().map(tile => @extended(tile).completed())
@@ -144,6 +145,11 @@ pub fn Plan.completed(self) -> Plan {
   best
 }
 
+spec fn Plan.allows(self, more: [Step]) -> Bool {
+  step = more.first() else return true
+  @moves().has(step.to) and @extended(step.to).allows(more[1..])
+}
+
 // How many warm steps this plan would have, if it went on along as much of the route as it could.
 spec fn Plan.warm_steps_after(self, route: [Tile]) -> Int {
   if route.is_empty() or not @moves().has(route[0]) { return @warm_steps() }
@@ -154,6 +160,7 @@ fn Plan.extended(self, tile: Tile) -> Plan {
   require @moves().has(tile)
   claim never panics
   claim @steps.is_prefix_of(result.steps)
+  claim result.steps.size == @steps.size + 1 and result.steps[@steps.size].to == tile
 
   var longer = copy self
   if not longer.extend(tile) { panic("only legal steps are tried") }

@@ -9,6 +9,11 @@ import ./tile { Tile }
 pub data Record { seed: Seed, skill: Skill?, moves: List<Tile> = [] }
 Record is Json
 
+// A record reads back from its saved text as it was.
+pub proof fn reads_back(record: Record) {
+  claim json.try_decode<Record>(json.encode(record)) == record
+}
+
 // The game after these moves, or none if any of them is illegal.
 pub spec fn replay(start: Game, moves: [Tile]) -> Game? {
   claim if result is some(end) { end.moves_made() == start.moves_made() + moves.size }
