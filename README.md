@@ -29,34 +29,66 @@ A plan treats the rival as an obstacle only until the rival next moves. After ea
 
 ## The opponent
 
-It judges a shell by the best path that its segments allow. A mineral counts only on the turns when it will be marked, from wherever the snail can be by then, and each turn of waiting takes off a tenth of a warm turn. The Hatchling judges the position after its own move, the Forager after your reply, and the Ancient after four turns each. The first two also misjudge a little, on purpose. The figures under Steel's shell are what each meal alone would add. Its choice also counts the tile, and your shell.
+It judges a shell by the best path that its segments allow, as if the rival weren't there. A mineral counts only on the turns when it will be marked, from wherever the snail can be by then, and each turn of waiting takes off a tenth of a warm turn. The Hatchling judges the position after its own move, the Forager after your reply, and the Ancient after four turns each. The first two also misjudge each move on purpose, the Hatchling by up to 2.2 warm turns and the Forager by up to 0.3. The figures under Steel's shell are what each meal alone would add. Its choice also counts the tile, and your shell.
 
 ## What's proved
 
-These hold for every position, in the rules under site/src/rules.
+These hold for every position. The claims are in site/src/rules, apart from two in app.stet.
+
+**The game**
 
 - **A shell only grows at its lip.** Each turn adds exactly the mineral that lay on the tile, after all the older segments, and leaves the rival's shell alone.
-- **Moves come exactly from the marked segments.** A move is accepted just when a marked segment leads to that free tile, or it's a rest by a blocked snail, and the game isn't over. A refused move changes nothing. Where each mineral leads is only tested.
+- **Moves come exactly from the marked segments.** A move is accepted just when a marked segment leads to that free tile, or it's a rest by a blocked snail, and the game isn't over. A crawl leads one tile along its heading and a leap two, unless that's the vent or past the edge. A refused move changes nothing.
 - **A blocked snail can always rest,** so there's a move in every game that isn't over.
 - A meal is marked on exactly the fifth, sixth and seventh turns after it's grazed.
-- The snails never share a tile, and they take turns, 20 each. Grazing regrows that tile, and changes no other.
-- A snail scores just when its turn ends next to the vent, and the winner is the one with the higher score.
-- The first step that the mover can plan is exactly a move that it can make, and each planned step grows the planned shell by that tile's mineral.
-- The opponent weighs every legal move, and no other. On its scale a sooner warm turn is worth more than a later one, and a new meal that would come round after the last turn adds nothing to a shell. How it adds up a path is only tested.
+- The snails never share a tile, and they take turns, 20 each. Grazing regrows that tile, turned one step clockwise, and changes no other.
+- A snail starts with no score, and scores just when its turn ends next to the vent. The winner is the one with the higher score.
+
+**The game in progress**
+
+- It's always the game that its record's moves lead to, and each of those is legal. Nothing can be done to it but to add one legal move at the end, and that goes for methods that are added later.
+- Against the computer, a person can't move for Steel, and the computer moves for nobody else. Its move is the first choice of the skill in the record.
+- A record reads back from its saved text, and resumes as the same game. One with an illegal move is refused.
+- The page can make another game only in the two functions of current.stet that start one and resume one. *The proof stops there.* It doesn't say when those are called or with what, or that current.stet, the one file that can set the game, never puts an older copy back. Those are tested.
+
+**The opponent**
+
+- **It values a mineral by when it will become playable.** A shell's worth is that of its best path, on which a segment is of use only on its three turns, and a warm turn loses a tenth for each turn of waiting.
+- **That worth is part of what picks its move, at every skill.** A move's merit is the lead in score and in the shells' worth after best play for one, two or eight turns, plus the misjudgment. It weighs every legal move and no other, and picks one with the most merit. Pruning changes no merit.
+- So by that measure, its choice is never worse than another move by more than it may misjudge, and the Ancient's is never worse at all. In a finished game, it counts itself ahead just when it has won.
+- The figure that it gives for a meal is what that meal adds to the shell's worth. That's from 0 to 1.5 warm turns, and 0 if the meal would come round after the last turn.
+- It always comes to a decision, unless it runs out of stack or memory.
+
+**Plans**
+
+- A plan starts from the game as it is, and its steps move, graze and regrow by the rules above. The rival is an obstacle only to the mover's first step, and the steps that the mover can plan first are exactly its moves.
+- A route is kept up to its first step that can't be taken.
+- Suggest keeps the steps that were planned, and fills the plan with steps that it allows. No other way to fill it is warmer.
+
+These proofs take Stet's own libraries as given, and say nothing of how long anything takes.
 
 ## What's only tested
 
-- The rest of the opponent's judgment: its values against sums done by hand, its search against one with no pruning, and that each skill wins most of 20 games against the one below.
-- That no route is warmer than the suggested one, against trying them all in five positions.
-- How a seafloor is dealt, and that a damaged or illegal save gives a new game.
-- Everything that the page shows and does. Page tests play it by pointer and by keys, and read back the scores, the shells, the timeline, the opponent's figures and the result. No test listens to the sound.
+- That each skill wins most of 20 games against the one below, and that the first two really do misjudge.
+- Which of several equally warm routes Suggest takes, against trying them all in five positions.
+- How a seafloor and the first shells are dealt, and that a number keeps giving the same start.
+- The names of the tiles and the movements.
+- That the page saves every move, that the last tab to move is the one saved, and that a damaged or illegal save gives a new game.
+- That the page hands the rules the rival, the seafloor and the tile that were picked, asks the computer for its reply, and cuts a plan after each move.
+- Everything that the page shows. Page tests play it by pointer and by keys, and read back the scores, the shells, the timeline, the opponent's figures and the result. They read each gem's movement off its drawing, on the tiles and in the shells. No test listens to the sound.
+
+## What's checked as it runs
+
+- A saved game's tiles and seafloor number, as it's read.
+- The indexes and sums that the compiler couldn't prove safe, mostly in the views and in dealing. One that failed would end that event, or blank that view.
 
 ## The code
 
 | In site/src | What it has |
 |-|-|
 | rules/ | The game, plans and the opponent, as plain values with their claims |
-| session.stet | The game in progress, the players' plans and saving |
+| current.stet | The game in progress, and saving |
+| session.stet | The players' plans, the computer's pause and looking back |
 | keys.stet, sound.stet | The keyboard, and the notes that minerals ring |
 | views/ | The drawings and controls, each with its style sheet |
 
