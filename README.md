@@ -46,10 +46,10 @@ These hold for every position. The claims are in site/src/rules, apart from two 
 
 **The game in progress**
 
-- It's always the game that its record's moves lead to, and each of those is legal. Nothing can be done to it but to add one legal move at the end, and that goes for methods that are added later.
+- It's always the game that its record's moves lead to, and each of those is legal. None of its methods, even one that's added later, can do more than add one legal move at the end.
 - Against the computer, a person can't move for Steel, and the computer moves for nobody else. Its move is the first choice of the skill in the record.
 - A record reads back from its saved text, and resumes as the same game. One with an illegal move is refused.
-- The page can make another game only in the two functions of current.stet that start one and resume one. *The proof stops there.* It doesn't say when those are called or with what, or that current.stet, the one file that can set the game, never puts an older copy back. Those are tested.
+- The page starts or resumes a game only in the two functions of current.stet that are for that. *The proof stops there.* It doesn't say when those are called or with what, or that current.stet, the one file that can set the game, never puts an older copy back. Those are only tested.
 
 **The opponent**
 

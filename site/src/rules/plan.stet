@@ -41,6 +41,7 @@ pub fn Plan.new(game: Game, side: Side) -> Plan {
 pub fn Plan.along(game: Game, side: Side, route: [Tile]) -> Plan {
   // It keeps the start of the route, and stops only at a step that can't be taken.
   claim result.route().is_prefix_of(route)
+  claim identical(result, Plan(game, side).followed(route))
   claim result.steps.size == route.size or not result.moves().has(route[result.steps.size])
 
   // If the mover has planned a step, the game will accept it.
@@ -49,6 +50,7 @@ pub fn Plan.along(game: Game, side: Side, route: [Tile]) -> Plan {
   var plan = Plan(game, side)
   for at, tile in route {
     invariant plan.route() == route[..at]
+    invariant identical(plan.followed(route[at..]), Plan(game, side).followed(route))
     invariant at > 0 or identical(plan, Plan(game, side))
     invariant if at > 0 and side == game.mover() { game.moves().has(route[0]) }
 
@@ -125,7 +127,7 @@ pub fn Plan.completed(self) -> Plan {
 
   // Its new steps can all be taken, and no other way to go on is warmer.
   claim @allows(result.steps[@steps.size..])
-  claim every route: [Tile] { @warm_steps_after(route) <= result.warm_steps() }
+  claim every route: [Tile] { @followed(route).warm_steps() <= result.warm_steps() }
 
   completions = @moves().map(tile => @extended(tile).completed())
   best =
@@ -134,12 +136,14 @@ pub fn Plan.completed(self) -> Plan {
   // Every route begins with one of the moves, and that move's completion is at least as warm.
   prove every i, tile in @moves() {
     every route: [Tile] {
-      @extended(tile).warm_steps_after(route) <= completions[i].warm_steps()
+      @extended(tile).followed(route).warm_steps() <= completions[i].warm_steps()
     }
   }
 
   prove every tile in @moves() {
-    every route: [Tile] { @extended(tile).warm_steps_after(route) <= best.warm_steps() }
+    every route: [Tile] {
+      @extended(tile).followed(route).warm_steps() <= best.warm_steps()
+    }
   }
 
   best
@@ -150,10 +154,10 @@ spec fn Plan.allows(self, more: [Step]) -> Bool {
   @moves().has(step.to) and @extended(step.to).allows(more[1..])
 }
 
-// How many warm steps this plan would have, if it went on along as much of the route as it could.
-spec fn Plan.warm_steps_after(self, route: [Tile]) -> Int {
-  if route.is_empty() or not @moves().has(route[0]) { return @warm_steps() }
-  @extended(route[0]).warm_steps_after(route[1..])
+// This plan, if it went on along as much of the route as it could.
+spec fn Plan.followed(self, route: [Tile]) -> Plan {
+  if route.is_empty() or not @moves().has(route[0]) { return self }
+  @extended(route[0]).followed(route[1..])
 }
 
 fn Plan.extended(self, tile: Tile) -> Plan {
