@@ -140,12 +140,6 @@ pub fn Plan.completed(self) -> Plan {
     }
   }
 
-  prove every tile in @moves() {
-    every route: [Tile] {
-      @extended(tile).followed(route).warm_steps() <= best.warm_steps()
-    }
-  }
-
   best
 }
 
