@@ -6,6 +6,7 @@ import ./rules/contest { Contest }
 import ./rules/game { Side }
 import ./rules/plan { Plan }
 import ./session
+import ./sound
 import ./views/board { Board }
 import ./views/choices { Choices }
 import ./views/controls { Controls }
@@ -22,6 +23,9 @@ import ./views/timeline { Timeline }
 // The page can only come by another game by starting a new one, or by resuming the saved one.
 claim never uses Contest.new except [current.start, current.resumed]
 claim never uses Contest.resumed except [current.resumed]
+
+// Only a new game can replace what's saved. Every move goes through Contest.save_over.
+claim never uses Storage.set except [current.start, current.save, sound.toggle]
 
 view Page() {
   var is_setting_up = false

@@ -28,13 +28,17 @@ pub fn start(seed: Seed, skill: Skill?) {
 // Makes a person's move, or returns false if it's refused.
 pub fn play(tile: Tile) -> Bool {
   if not @contest.play(tile) { return false }
-  @saved.set(@contest.record)
-  true
+  save(@contest)
 }
 
 // Makes the computer's move, or returns false if it isn't its turn.
 pub fn reply() -> Bool {
   if not @contest.reply() { return false }
-  @saved.set(@contest.record)
-  true
+  save(@contest)
+}
+
+fn save(next: Contest) -> Bool {
+  claim Contest.save_over(next) called
+
+  @saved.change((edit last) => next.save_over(edit last))
 }

@@ -70,6 +70,28 @@ pub fn Contest.reply(edit self) -> Bool {
   true
 }
 
+// Writes this game over the saved one, or returns false if that would lose a move.
+pub fn Contest.save_over(self, edit saved: Record?) -> Bool {
+  claim saved == if result { some(@record) } else { old saved }
+
+  // It's saved just when it's the saved game with one more move, or there's no game to lose.
+  claim if old saved is some(last) and is_legal(last) {
+    result == (any tile: Tile { @record == Record { ..last, moves: last.moves + [tile] } })
+  } else {
+    result
+  }
+
+  // However stale this game is, no turn that has been saved is lost.
+  claim if old saved is some(last) and is_legal(last) {
+    saved is some(now) and now.seed == last.seed and last.moves.is_prefix_of(now.moves)
+  }
+
+  saved = @record
+  true
+}
+
+spec fn is_legal(record: Record) -> Bool { replay(Game(record.seed), record.moves) is not none }
+
 fn Contest.advance(edit self, tile: Tile) {
   proved require @game.moves().has(tile)
   claim has_gone_on(old self, tile, self)
