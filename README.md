@@ -13,7 +13,7 @@ It's written in Stet, whose pages are experimental. It needs Node 22.15 or later
 
 Pick a glowing tile to plan a step, and pick it again, or press **Go**, to take it. Or keep picking, to sketch up to eight turns. The shell grows along with the route, and **The turns ahead** shows what each turn will offer. **Suggest** finishes a plan with its warmest route. **How to play** has the rules and the keys.
 
-The game is saved in the browser after every move, but a plan isn't. With several tabs open, each plays its own game, and the last to move is the one that's saved.
+The game is saved in the browser after every move, but a plan isn't. Every tab shows that one game, so a move or a new game in one is made in them all.
 
 ## The rules
 
@@ -33,7 +33,7 @@ It judges a shell by the best path that its segments allow, as if the rival were
 
 ## What's proved
 
-These hold for every position. The claims are in site/src/rules, apart from two in app.stet.
+These hold for every position. The claims are in site/src/rules, apart from a few in app.stet and current.stet.
 
 **The game**
 
@@ -46,10 +46,10 @@ These hold for every position. The claims are in site/src/rules, apart from two 
 
 **The game in progress**
 
-- It's always the game that its record's moves lead to, and each of those is legal. None of its methods, even one that's added later, can do more than add one legal move at the end.
+- It's always the game that its record's moves lead to, and each of those is legal. No method that changes it, even one that's added later, can do more than add one legal move at the end.
 - Against the computer, a person can't move for Steel, and the computer moves for nobody else. Its move is the first choice of the skill in the record.
 - A record reads back from its saved text, and resumes as the same game. One with an illegal move is refused.
-- The page starts or resumes a game only in the two functions of current.stet that are for that. *The proof stops there.* It doesn't say when those are called or with what, or that current.stet, the one file that can set the game, never puts an older copy back. Those are only tested.
+- **Saving a move never loses a saved turn.** A game is written over a legal save just when it's that game with one more move. The page has two functions that save a game, and one asks this rule while the other starts a new game. *The proof stops there.* That the first keeps the rule's answer, when the second is called, and that the page shows what's saved, are only tested.
 
 **The opponent**
 
@@ -73,7 +73,7 @@ These proofs take Stet's own libraries as given, and say nothing of how long any
 - Which of several equally warm routes Suggest takes, against trying them all in five positions.
 - How a seafloor and the first shells are dealt, and that a number keeps giving the same start.
 - The names of the tiles and the movements.
-- That the page saves every move, that the last tab to move is the one saved, and that a damaged or illegal save gives a new game.
+- That the page saves every move, that every tab follows it, and that a damaged or illegal save gives a new game.
 - That the page hands the rules the rival, the seafloor and the tile that were picked, asks the computer for its reply, and cuts a plan after each move.
 - Everything that the page shows. Page tests play it by pointer and by keys, and read back the scores, the shells, the timeline, the opponent's figures and the result. They read each gem's movement off its drawing, on the tiles and in the shells. No test listens to the sound.
 

@@ -22,7 +22,7 @@ import ./views/timeline { Timeline }
 
 // The page can only come by another game by starting a new one, or by resuming the saved one.
 claim never uses Contest.new except [current.start, current.resumed]
-claim never uses Contest.resumed except [current.resumed]
+claim never uses Contest.resumed except [current.resumed, Contest.save_over]
 
 // Only a new game can replace what's saved. Every move goes through Contest.save_over.
 claim never uses Storage.set except [current.start, current.save, sound.toggle]

@@ -1,5 +1,5 @@
-// The game in progress, which is saved at every change. No other file can change it, so keep this
-// one small: no claim would stop it from putting an older copy back.
+// The game in progress. It's worked out from what's saved, and no var holds it, so every tab shows
+// the same game, and the only way to change it is to save one.
 import storage
 
 import ./rules/contest { Contest }
@@ -7,36 +7,37 @@ import ./rules/game { Seed, max_seed }
 import ./rules/opponent { Skill }
 import ./rules/record { Record }
 import ./rules/tile { Tile }
+import ./session
 
-// Each tab plays its own game, and the one that was played last is kept for the next visit.
-live saved = storage.slot<Record?>("game", none)
+live saved = storage.slot<Record?>("game", none, on.outside_change: session.catch_up())
 
-pub var contest = resumed(@saved.value)
+// The seafloor that's on show until a game has been saved.
+var first_seed = random_seed()
 
-fn resumed(last: Record?) -> Contest {
+pub live contest = resumed(@saved.value, @first_seed)
+
+fn resumed(last: Record?, otherwise: Seed) -> Contest {
   if last is some(kept) and Contest.resumed(kept) is some(found) { return found }
-  Contest(random_seed(), :hatchling)
+  Contest(otherwise, :hatchling)
 }
 
 pub fn random_seed() -> Seed { 1 + Random.below(max_seed) }
 
-pub fn start(seed: Seed, skill: Skill?) {
-  @contest = Contest(seed, skill)
-  @saved.set(@contest.record)
-}
+pub fn start(seed: Seed, skill: Skill?) { @saved.set(Contest(seed, skill).record) }
 
 // Makes a person's move, or returns false if it's refused.
 pub fn play(tile: Tile) -> Bool {
-  if not @contest.play(tile) { return false }
-  save(@contest)
+  var next = copy @contest
+  next.play(tile) and save(next)
 }
 
 // Makes the computer's move, or returns false if it isn't its turn.
 pub fn reply() -> Bool {
-  if not @contest.reply() { return false }
-  save(@contest)
+  var next = copy @contest
+  next.reply() and save(next)
 }
 
+// Returns false if another tab has changed the game, and this one hadn't heard yet.
 fn save(next: Contest) -> Bool {
   claim Contest.save_over(next) called
 

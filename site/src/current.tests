@@ -1,7 +1,12 @@
 // Page tests of the saved game, when the page is open in several tabs.
+import json
+import random
 import test_tabs { css, open_tab, wait }
 
-import ./page { label, open_game, open_record, plan_route, record_of, saved_game, take_step }
+import ./page {
+  advice, label, long_game, scores, open_game, open_record, plan_route, record_of, saved_game,
+  take_step,
+}
 
 with test_tabs
 
@@ -17,15 +22,58 @@ test "a tab that was left open can't undo the turns that another has played" {
   expect saved_game(forgotten) == record_of(1, :forager, "D2 D6 D3 D5 D2")
 }
 
-type Place = first | second
-type Deed = move | pause | reload | new_game
-type Deeds = List<(Place, Deed)> where it.size <= 8
+test "two tabs that both wait for Steel get one reply" {
+  tabs = [open_game(), open_tab("/")]
+  plan_route(tabs[0], ["D2", "D2"])
+  wait(5s)
+  expect saved_game(tabs[0]) == record_of(1, :forager, "D2 D6")
+  for tab in tabs { expect tab.texts(css(".prompt b")) == ["Turn 2 of 20"] }
+}
 
-test "only a new game loses a saved turn, and every tab shows the saved game" (deeds: Deeds) {
+test "a tab that missed a save catches up, and doesn't make its stale move" {
+  tab = open_game()
+  newer = record_of(each(1, 2), :forager, "D2 D6 D3 D5")
+  tab.store(:local, "game", json.encode(newer), is_heard: false)
+  plan_route(tab, ["D2", "D2"])
+  wait(2s)
+  expect saved_game(tab) == newer and scores(tab) == ["1", "1"]
+}
+
+test "if Steel's reply turns out to be stale, it answers the saved move instead" {
+  tab = open_record(record_of(1, :forager, "D2"))
+  tab.store(:local, "game", json.encode(record_of(1, :forager, "D2 D6 D3")), is_heard: false)
+  wait(2s)
+  expect saved_game(tab) == record_of(1, :forager, "D2 D6 D3 D5")
+}
+
+test "a retry in another tab ends a look back" {
+  tab = open_record(record_of(1, :forager, long_game))
+  tab.type("Drag to look back", "11")
+  open_tab("/").click("Retry this seafloor")
+  expect scores(tab) == ["0", "0"] and advice(tab) == "Brass, pick a glowing tile."
+}
+
+test "moves that couldn't be saved are saved with the next one that can be" {
+  tab = open_game()
+  tab.set_storage_full(true)
+  plan_route(tab, ["D2", "D3"])
+  take_step(tab)
+  tab.set_storage_full(false)
+  take_step(tab)
+  expect saved_game(tab) == record_of(1, :forager, "D2 D6 D3 D5")
+}
+
+type Deed = move | pause | reload | new_game
+
+// Moves and pauses are the likeliest, so that games get going.
+const deeds: List<Deed> = [:move, :move, :move, :pause, :pause, :pause, :reload, :new_game]
+
+test "only a new game loses a saved turn, and every tab shows the saved game" {
   set_time_limit(120s)
+  var rng = random.new(each(1, 2, 3))
   tabs = [open_record(record_of(1, :forager, "D2 D6")), open_tab("/")]
-  for (place, deed) in deeds {
-    tab = tabs[Int(place)]
+  for _ in 0..40 {
+    (tab, deed) = (tabs[rng.below(2)], deeds[rng.below(deeds.size)])
     before = saved_game(tab) else panic("a game is saved")
     match deed {
       :move => for key in ["1", "2", "3", "r", "g"] { tab.press(key) }

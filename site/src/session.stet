@@ -51,6 +51,11 @@ pub live eyed_meal = if @eyed is some(tile) and @targets.has(tile) {
 
 pub fn start(seed: Seed, skill: Skill?) {
   current.start(seed, skill)
+  catch_up()
+}
+
+// Drops what was about the last position, when a new game or another tab has replaced it.
+pub fn catch_up() {
   @routes = [[], []]
   @looking_back_to = none
   @notice = none
@@ -123,6 +128,7 @@ fn follow_move() {
 
 task reply {
   run while @is_computers_turn
+  restart on @record
 
   await sleep(thinking_time)
   if current.reply() { follow_move() }

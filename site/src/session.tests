@@ -72,25 +72,6 @@ test "the game goes on when it can't be saved" {
   expect scores(tab) == ["1", "1"]
 }
 
-test "a move in another tab leaves this one's game alone" {
-  tab = open_game()
-  other = open_tab("/")
-  plan_route(other, ["D2", "D2"])
-  plan_route(tab, ["D2", "D2"])
-  wait(1s)
-  for each_tab in [tab, other] { expect each_tab.texts(css(".prompt b")) == ["Turn 2 of 20"] }
-}
-
-test "of two tabs, the last to move has its whole game saved" {
-  tab = open_record(record_of(1, none, "D2 D6"))
-  other = open_tab("/")
-  plan_route(other, ["C1", "C1"])
-  expect saved_game(tab) == record_of(1, none, "D2 D6 C1")
-  plan_route(tab, ["D3", "D3"])
-  expect saved_game(other) == record_of(1, none, "D2 D6 D3")
-  expect label(other, ".snail.brass") == "Brass, at C1"
-}
-
 test "a new game drops the plan, and the reply that Steel was about to make" {
   tab = open_game()
   plan_route(tab, ["D2", "D3"])

@@ -86,6 +86,11 @@ pub fn Contest.save_over(self, edit saved: Record?) -> Bool {
     saved is some(now) and now.seed == last.seed and last.moves.is_prefix_of(now.moves)
   }
 
+  if saved is some(last) and Contest.resumed(last) is not none {
+    newest = @record.moves.last() else return false
+    if @record != Record { ..last, moves: last.moves + [newest] } { return false }
+  }
+
   saved = @record
   true
 }
