@@ -1,0 +1,57 @@
+// Page tests that a double click, or a key that's held down, does only what was meant.
+import test_tabs { BrowserTab, css, wait }
+
+import ./page { long_game, open_game, open_record, plan_route, record_of, saved_game, take_step }
+
+with test_tabs
+
+// It's Steel's turn between two people, and each has a step planned.
+fn open_with_two_plans() -> BrowserTab {
+  tab = open_record(record_of(1, none, ""))
+  plan_route(tab, ["D2", "D3"])
+  take_step(tab)
+  plan_route(tab, ["D6"])
+  tab
+}
+
+test "a double click on the last Go doesn't erase the finished game" {
+  // On this phone, "Retry this seafloor" appears under the right-hand end of Go.
+  tab = open_record(record_of(1, none, long_game[..3 * 39]))
+  tab.resize(390, 820)
+  plan_route(tab, ["C4"])
+  tab.point_at(css(".go"), tab.bounding_box(css(".go")).width - 20.0, 18.0)
+  for _ in 0..2 {
+    tab.pointer_down()
+    tab.pointer_up()
+    wait(150ms)
+  }
+
+  expect saved_game(tab) == record_of(1, none, long_game)
+}
+
+test "a slow double click on Go doesn't take the other person's turn too" {
+  // Windows and macOS allow half a second between the clicks.
+  tab = open_with_two_plans()
+  tab.click(css(".go"))
+  wait(450ms)
+  tab.click(css(".go"))
+  expect saved_game(tab) == record_of(1, none, "D2 D6")
+}
+
+test "holding G doesn't take the other person's turn too" {
+  tab = open_with_two_plans()
+  tab.key_down("g")
+  wait(600ms)
+  tab.key_repeat("g")
+  expect saved_game(tab) == record_of(1, none, "D2 D6")
+}
+
+test "holding Escape to close the rules doesn't clear the plan" {
+  tab = open_game()
+  plan_route(tab, ["D2", "D3"])
+  tab.click("How to play")
+  tab.key_down("escape")
+  wait(600ms)
+  tab.key_repeat("escape")
+  expect not tab.is_visible("Got it") and tab.count(css(".leg")) == 2
+}
