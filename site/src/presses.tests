@@ -1,7 +1,9 @@
 // Page tests that a double click, or a key that's held down, does only what was meant.
-import test_tabs { BrowserTab, css, wait }
+import test_tabs { BrowserTab, becomes_true, css, role, wait }
 
+import ./keys
 import ./page { long_game, open_game, open_record, plan_route, record_of, saved_game, take_step }
+import ./rules/opponent { Skill }
 
 with test_tabs
 
@@ -54,4 +56,34 @@ test "holding Escape to close the rules doesn't clear the plan" {
   wait(600ms)
   tab.key_repeat("escape")
   expect not tab.is_visible("Got it") and tab.count(css(".leg")) == 2
+}
+
+test "no key does more when it's held than when it's pressed" {
+  // Steel has a step to take, and Brass has one after that.
+  key = keys.commands[each(0..keys.commands.size)].keys
+  tab = open_with_two_plans()
+  plan_route(tab, ["D5"])
+  tab.key_down(key)
+  wait(1s)
+  pressed_once = tab.screen()
+  tab.key_repeat(key)
+  expect tab.screen() == pressed_once
+}
+
+test "for half a second after a move, no button in Go's part of the page can change the game" {
+  // The move is in the middle of a game, or it's the last, by a person or by the computer.
+  (skill, made) = each((none, 10), (none, 38), (some(Skill.forager), 38))
+  tab = open_record(record_of(1, skill, long_game[..3 * made]))
+  for _ in 0..if skill is none { 2 } else { 1 } {
+    wait(1s)
+    for key in ["s", "g"] { tab.press(key) }
+  }
+
+  expect becomes_true(1s, () => saved_game(tab)?.moves.size == made + 2)
+  played = saved_game(tab)
+  wait(each(0ms, 450ms))
+  for name in tab.texts(css(".desk button")) {
+    if not name.is_empty() and tab.is_enabled(name) { tab.click(name) }
+    expect saved_game(tab) == played and tab.count(role(:dialog)) == 0
+  }
 }
