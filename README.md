@@ -75,6 +75,7 @@ These proofs take Stet's own libraries as given, and say nothing of how long any
 - The names of the tiles and the movements.
 - That the page saves every move, that every tab follows it, and that a damaged or illegal save gives a new game.
 - That the page hands the rules the rival, the seafloor and the tile that were picked, asks the computer for its reply, and cuts a plan after each move.
+- That a held key acts once, and that for half a second after a move, Go and the buttons that replace it do nothing.
 - Everything that the page shows. Page tests play it by pointer and by keys, and read back the scores, the shells, the timeline, the opponent's figures and the result. They read each gem's movement off its drawing, on the tiles and in the shells. No test listens to the sound.
 
 ## What's checked as it runs

@@ -20,6 +20,10 @@ var listener = shortcuts.Listener()
 
 pub fn press(event: KeyEvent) {
   order = @listener.press(event, commands) else return
+
+  // A held key would go on to act on the next turn, or on the page behind a dialog that it closed.
+  if event.repeat { return }
+
   snail = session.plan.snail
   match order {
     :follow(slot) => if snail.landing(snail.shell.marked()[slot], session.plan.rival)

@@ -29,6 +29,12 @@ test "a double click on the last Go doesn't erase the finished game" {
   }
 
   expect saved_game(tab) == record_of(1, none, long_game)
+
+  // A press that comes later is meant.
+  wait(1s)
+  tab.pointer_down()
+  tab.pointer_up()
+  expect saved_game(tab) == record_of(1, none, "")
 }
 
 test "a slow double click on Go doesn't take the other person's turn too" {

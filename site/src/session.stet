@@ -9,6 +9,9 @@ import ./sound
 // This is long enough to watch one snail arrive before the other sets off.
 const thinking_time = 900ms
 
+// This is how long Windows and macOS allow between the halves of a double click.
+const double_click_time = 500ms
+
 // Something that the player should be told, until they next do anything.
 pub type Notice = out_of_reach(Tile) | not_blocked | plan_cut
 
@@ -41,7 +44,8 @@ pub live plan = Plan.along(@game, @planner, @routes[Int(@planner)])
 pub live is_computers_turn = current.contest.is_computers_turn()
 pub live can_plan = not @is_finished and not @plan.is_full()
 pub live targets: List<Tile> = if @can_plan { @plan.moves() } else { [] }
-pub live can_go = not @is_computers_turn and not hand_over.running and not @plan.steps.is_empty()
+pub live is_handing_over = hand_over.running
+pub live can_go = not @is_computers_turn and not @is_handing_over and not @plan.steps.is_empty()
 
 pub live eyed_meal = if @eyed is some(tile) and @targets.has(tile) {
   some(@plan.floor.at(tile))
@@ -107,11 +111,12 @@ pub fn go() {
   hand_over()
 }
 
-// Two people share one Go button, so without this pause a double click would take a turn for each.
+// Two people share one Go button, and the buttons that start another game take its place. So
+// without this pause, a double click could take a turn for each, or erase a game as it ended.
 action hand_over() {
   restart if running
 
-  await sleep(400ms)
+  await sleep(double_click_time)
 }
 
 // Sounds the move that has just been made, and brings the next player's plan up to date.
@@ -132,4 +137,5 @@ task reply {
 
   await sleep(thinking_time)
   if current.reply() { follow_move() }
+  if @is_finished { hand_over() }
 }

@@ -37,8 +37,13 @@ pub view Ending(on.new_game) {
     </label>
   </div>
   <div class="again">
-    <button class="primary" on.click={on.new_game()}>"Play another"</button>
-    <button on.click={session.start(session.record.seed, session.record.skill)}>
+    <button class="primary" disabled={session.is_handing_over} on.click={on.new_game()}>
+      "Play another"
+    </button>
+    <button
+      disabled={session.is_handing_over}
+      on.click={session.start(session.record.seed, session.record.skill)}
+    >
       "Retry this seafloor"
     </button>
   </div>
