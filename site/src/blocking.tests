@@ -62,3 +62,11 @@ test "the waiting snail's segments aren't shown as blocked by the mover" {
   tab = open_record(record_of(1, none, chase))
   expect tab.texts(css(".brass .choice")) == ["to F3", "hits the vent", "to E4"]
 }
+
+test "a snail that Steel's reply has just blocked is told to rest, and not that it can't" {
+  tab = open_record(record_of(4, :forager, "D2 D6 D3 C5 E3 B4 F3 C5 E4"))
+  tab.press("r")
+  expect advice(tab) == "A snail can only rest when it's blocked."
+  wait(1s)
+  expect advice(tab) == "Brass, you're blocked, so rest where you are."
+}
