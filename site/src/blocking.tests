@@ -1,8 +1,8 @@
 // Page tests of what happens when a snail's way is barred.
-import test_tabs { css, wait }
+import test_tabs { css, open_tab, wait }
 
 import ./page {
-  advice, glowing, ground, label, open_record, plan_route, record_of, scores, take_step,
+  advice, glowing, ground, label, long_game, open_record, plan_route, record_of, scores, take_step,
 }
 
 with test_tabs
@@ -69,4 +69,14 @@ test "a snail that Steel's reply has just blocked is told to rest, and not that 
   expect advice(tab) == "A snail can only rest when it's blocked."
   wait(1s)
   expect advice(tab) == "Brass, you're blocked, so rest where you are."
+}
+
+test "whatever was refused while Steel thought, the advice after its reply is for the new position" {
+  // Brass picks its own tile, or one that's out of reach, early, midway or late in the game.
+  record = record_of(1, :forager, long_game[..3 * each(1, 11, 37)])
+  tab = open_record(record)
+  tab.click(ground(each(record.moves[record.moves.size - 1].name(), "G1")))
+  expect tab.count(css(".prompt .warning")) == 1
+  wait(1s)
+  expect advice(tab) == advice(open_tab("/"))
 }
