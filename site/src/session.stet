@@ -12,7 +12,7 @@ const thinking_time = 900ms
 // This is how long Windows and macOS allow between the halves of a double click.
 const double_click_time = 500ms
 
-// Something that the player should be told, until they next do anything.
+// Something that the player should be told, until they next do anything or a snail moves.
 pub type Notice = out_of_reach(Tile) | not_blocked | plan_cut
 
 pub var notice: Notice? = none
@@ -127,7 +127,7 @@ fn follow_move() {
   // This move may have blocked the next player's route, or turned a mineral that it relied on.
   side = @game.mover()
   route = Plan.along(@game, side, @routes[Int(side)]).route()
-  if route.size < @routes[Int(side)].size { @notice = :plan_cut }
+  @notice = if route.size < @routes[Int(side)].size { :plan_cut } else { none }
   @routes[Int(side)] = route
 }
 
