@@ -1,4 +1,4 @@
-import test_tabs { css, open_tab, wait }
+import test_tabs { css, open_blank_tab, open_tab, wait }
 
 import ./page {
   advice, glowing, label, open_game, open_record, open_saved, plan_route, record_of, saved_game,
@@ -150,4 +150,21 @@ test "a turn can be played with the sound on, and muting is remembered" {
   tab.reload()
   tab.click("Unmute")
   expect tab.is_visible("Mute")
+}
+
+test "a plan survives a reload" {
+  tab = open_game()
+  plan_route(tab, ["D2", "D3", "C2"])
+  tab.reload()
+  expect tab.texts(css(".result b")) == ["D2", "D3", "C2"]
+}
+
+test "on a first visit, a reload keeps the seafloor that a plan was made on" {
+  tab = open_blank_tab()
+  tab.store(:local, "sound", "false")
+  tab.visit("/")
+  plan_route(tab, ["D2"])
+  seafloor = tab.texts(css(".seed"))
+  tab.reload()
+  expect tab.texts(css(".seed")) == seafloor and tab.is_visible("Go to D2")
 }
