@@ -1,12 +1,13 @@
 // Page tests of the saved game, when the page is open in several tabs.
 import json
 import random
-import test_tabs { css, open_tab, wait }
+import test_tabs { BrowserTab, css, open_tab, wait }
 
 import ./page {
   advice, label, long_game, scores, open_game, open_record, plan_route, record_of, saved_game,
   take_step,
 }
+import ./rules/opponent { Skill }
 
 with test_tabs
 
@@ -61,6 +62,28 @@ test "moves that couldn't be saved are saved with the next one that can be" {
   tab.set_storage_full(false)
   take_step(tab)
   expect saved_game(tab) == record_of(1, :forager, "D2 D6 D3 D5")
+}
+
+// How many turns have been taken, and the steps that are planned.
+fn turns_shown(tab: BrowserTab) -> (Int, List<Text>) {
+  (tab.count(css(".pips .taken")), tab.texts(css(".result b")))
+}
+
+test "a reload or another tab shows all that has been played and planned" {
+  set_time_limit(120s)
+  var rng = random.new(1)
+  tab = open_record(record_of(1, each(none, some(Skill.forager)), ""))
+  keys = ["1", "2", "3", "s", "g", "g", "g", "backspace", "escape"]
+  for _ in 0..12 {
+    for _ in 0..3 { tab.press(keys[rng.below(keys.size)]) }
+    wait(1s)
+    before = turns_shown(tab)
+    other = open_tab("/")
+    expect turns_shown(other) == before
+    other.close()
+    tab.reload()
+    expect turns_shown(tab) == before
+  }
 }
 
 type Deed = move | pause | reload | new_game
