@@ -13,7 +13,7 @@ It's written in Stet, whose pages are experimental. It needs Node 22.15 or later
 
 Pick a glowing tile to plan a step, and pick it again, or press **Go**, to take it. Or keep picking, to sketch up to eight turns. The shell grows along with the route, and **The turns ahead** shows what each turn will offer. **Suggest** finishes a plan with its warmest route. **How to play** has the rules and the keys.
 
-The game is saved in the browser after every move, but a plan isn't. Every tab shows that one game, so a move or a new game in one is made in them all.
+The game and the plans are saved in the browser at every change. Every tab shows that one game, so a move or a new game in one is made in them all.
 
 ## The rules
 
@@ -73,14 +73,14 @@ These proofs take Stet's own libraries as given, and say nothing of how long any
 - Which of several equally warm routes Suggest takes, against trying them all in five positions.
 - How a seafloor and the first shells are dealt, and that a number keeps giving the same start.
 - The names of the tiles and the movements.
-- That the page saves every move, that every tab follows it, and that a damaged or illegal save gives a new game.
+- That the page saves every move and plan, that every tab follows it, and that a damaged or illegal save gives a new game.
 - That the page hands the rules the rival, the seafloor and the tile that were picked, asks the computer for its reply, and cuts a plan after each move.
 - That a held key acts once, and that for half a second after a move, Go and the buttons that replace it do nothing.
 - Everything that the page shows. Page tests play it by pointer and by keys, and read back the scores, the shells, the timeline, the opponent's figures and the result. They read each gem's movement off its drawing, on the tiles and in the shells. No test listens to the sound.
 
 ## What's checked as it runs
 
-- A saved game's tiles and seafloor number, as it's read.
+- A saved game's tiles and seafloor number, and a saved plan's tiles, as they're read.
 - The indexes and sums that the compiler couldn't prove safe, mostly in the views and in dealing. One that failed would end that event, or blank that view.
 
 ## The code
@@ -89,7 +89,8 @@ These proofs take Stet's own libraries as given, and say nothing of how long any
 |-|-|
 | rules/ | The game, plans and the opponent, as plain values with their claims |
 | current.stet | The game in progress, and saving |
-| session.stet | The players' plans, the computer's pause and looking back |
+| routes.stet | Each side's planned route, and saving it |
+| session.stet | Planning, the computer's pause and looking back |
 | keys.stet, sound.stet | The keyboard, and the notes that minerals ring |
 | views/ | The drawings and controls, each with its style sheet |
 

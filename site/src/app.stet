@@ -2,6 +2,7 @@ import widgets/tooltips
 
 import ./current
 import ./keys
+import ./routes
 import ./rules/contest { Contest }
 import ./rules/game { Side }
 import ./rules/plan { Plan }
@@ -24,8 +25,14 @@ import ./views/timeline { Timeline }
 claim never uses Contest.new except [current.start, current.resumed]
 claim never uses Contest.resumed except [current.resumed, Contest.save_over]
 
-// Only a new game can replace what's saved. Every move goes through Contest.save_over.
-claim never uses Storage.set except [current.start, current.save, sound.toggle]
+// Only a new game can replace the saved one. Every move goes through Contest.save_over.
+claim never uses Storage.set except [
+  current.start,
+  current.save,
+  routes.set,
+  routes.clear,
+  sound.toggle,
+]
 
 view Page() {
   var is_setting_up = false

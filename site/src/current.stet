@@ -25,6 +25,11 @@ pub fn random_seed() -> Seed { 1 + Random.below(max_seed) }
 
 pub fn start(seed: Seed, skill: Skill?) { @saved.set(Contest(seed, skill).record) }
 
+// Saves the game that's on show if none has been saved, so that a plan for it outlasts a reload.
+pub fn keep_first_game() {
+  if @saved.value != @contest.record { _ = save(@contest) }
+}
+
 // Makes a person's move, or returns false if it's refused.
 pub fn play(tile: Tile) -> Bool {
   var next = copy @contest

@@ -1,5 +1,6 @@
 // The game as the page shows it, and what each player has planned.
 import ./current
+import ./routes
 import ./rules/game { Seed, Side }
 import ./rules/opponent { Skill }
 import ./rules/plan { Plan }
@@ -20,9 +21,6 @@ pub var notice: Notice? = none
 // The tile that the pointer or the focus is on, whose mineral is previewed at the lip.
 pub var eyed: Tile? = none
 
-// Each side's planned route.
-var routes: [List<Tile>; 2] = [[], []]
-
 // Once a game is finished, the page can show it as it was after fewer moves.
 var looking_back_to: Int? = none
 
@@ -40,7 +38,7 @@ pub live reasoning = @record.reasoning_after(@moves_shown)
 
 // The side whose plan is on show. Against the computer, that's always Brass.
 pub live planner: Side = if @record.skill is none { @game.mover() } else { :brass }
-pub live plan = Plan.along(@game, @planner, @routes[Int(@planner)])
+pub live plan = Plan.along(@game, @planner, routes.of(@planner))
 pub live is_computers_turn = current.contest.is_computers_turn()
 pub live can_plan = not @is_finished and not @plan.is_full()
 pub live targets: List<Tile> = if @can_plan { @plan.moves() } else { [] }
@@ -55,12 +53,12 @@ pub live eyed_meal = if @eyed is some(tile) and @targets.has(tile) {
 
 pub fn start(seed: Seed, skill: Skill?) {
   current.start(seed, skill)
+  routes.clear()
   catch_up()
 }
 
 // Drops what was about the last position, when a new game or another tab has replaced it.
 pub fn catch_up() {
-  @routes = [[], []]
   @looking_back_to = none
   @notice = none
   @eyed = none
@@ -95,8 +93,9 @@ pub fn suggest() {
   if @can_plan { set_route(@plan.completed().route()) }
 }
 
-fn set_route(take route: List<Tile>) {
-  @routes[Int(@planner)] = route
+fn set_route(route: [Tile]) {
+  current.keep_first_game()
+  routes.set(@planner, route)
   @notice = none
   @eyed = none
 }
@@ -105,10 +104,14 @@ fn set_route(take route: List<Tile>) {
 pub fn go() {
   if not @can_go { return }
   sound.wake()
-  route = @plan.route()
-  set_route(route[1..])
-  if current.play(route[0]) { follow_move() }
   hand_over()
+  (side, route) = (@planner, @plan.route())
+
+  // It's refused only if another tab has changed the game, and then this route is out of date too.
+  if not current.play(route[0]) { return }
+  routes.set(side, route[1..])
+  @eyed = none
+  follow_move()
 }
 
 // Two people share one Go button, and the buttons that start another game take its place. So
@@ -126,9 +129,9 @@ fn follow_move() {
 
   // This move may have blocked the next player's route, or turned a mineral that it relied on.
   side = @game.mover()
-  route = Plan.along(@game, side, @routes[Int(side)]).route()
-  @notice = if route.size < @routes[Int(side)].size { :plan_cut } else { none }
-  @routes[Int(side)] = route
+  route = Plan.along(@game, side, routes.of(side)).route()
+  @notice = if route.size < routes.of(side).size { :plan_cut } else { none }
+  routes.set(side, route)
 }
 
 task reply {

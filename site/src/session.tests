@@ -159,6 +159,14 @@ test "a plan survives a reload" {
   expect tab.texts(css(".result b")) == ["D2", "D3", "C2"]
 }
 
+test "a saved plan that's damaged is dropped, and one that's illegal is cut" {
+  (text, steps) = each(("nonsense", 0), (`{"brass":[{"q":-2,"r":0},{"q":3,"r":0}]}`, 1))
+  tab = open_game()
+  tab.store(:local, "routes", text)
+  tab.reload()
+  expect tab.count(css(".leg")) == steps and tab.is_visible("Seafloor 1")
+}
+
 test "on a first visit, a reload keeps the seafloor that a plan was made on" {
   tab = open_blank_tab()
   tab.store(:local, "sound", "false")
