@@ -63,7 +63,7 @@ These hold for every position. The claims are in site/src/rules, apart from a fe
 
 - A plan starts from the game as it is, and its steps move, graze and regrow by the rules above. The rival is an obstacle only to the mover's first step, and the steps that the mover can plan first are exactly its moves.
 - A route is kept up to its first step that can't be taken.
-- Suggest keeps the steps that were planned, and fills the plan with steps that it allows. No other way to fill it is warmer.
+- Suggest keeps the steps that were planned, and fills the plan with steps that it allows. No other way to fill it has more steps that would score.
 
 These proofs take Stet's own libraries as given, and say nothing of how long anything takes.
 

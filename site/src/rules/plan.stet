@@ -27,7 +27,7 @@ pub type Plan {
 pub fn Plan.new(game: Game, side: Side) -> Plan {
   // It starts from the game as it is.
   claim identical(result.snail, game.snail(side)) and identical(result.floor, game.floor)
-  claim result.steps.is_empty()
+  claim result.steps.is_empty() and result.warm_steps() == 0
 
   // The rival is in the way only if it won't move before this side's first step.
   claim if side == game.mover() { result.rival == game.snail(side.rival()).tile }
@@ -102,6 +102,9 @@ pub fn Plan.extend(edit self, tile: Tile) -> Bool {
   }
 
   claim if result { @snail.tile == tile and @steps == old @steps + [step] }
+
+  // A step counts as warm just when the snail would score for it.
+  claim @warm_steps() - (old self).warm_steps() == @snail.warmth() - (old @snail).warmth()
 
   // That tile regrows on the planned seafloor, and no other changes.
   claim if result { @floor.at(tile) == step.meal.regrown() }
