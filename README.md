@@ -9,6 +9,13 @@ A strategy game in a web page. Two iron-clad snails compete for the warmth of a 
 
 It's written in Stet, whose pages are experimental. It needs Node 22.15 or later to build, and has only been tried in Chromium.
 
+## Open questions
+
+- **May a snail rest when it isn't blocked?** The brief says that a blocked snail may always rest. Here *only* a blocked one may, since otherwise the first snail to reach the vent would never leave.
+- **Does a rest graze?** Here it does, since otherwise a blocked shell would never bring a new move round.
+- **Should a first visit meet the Hatchling?** The brief's opponent values a mineral by when it will become playable. The Hatchling does, but it misjudges by up to 2.2 warm turns, and a meal is worth 1.5 at most. In 400 games, it passed up a better move with a better meal in 5% of its choices. A first visit could meet the Forager instead, which is harder to beat.
+- **Is one game at a time enough?** Every tab shows the saved game, so a new game in one replaces it in all. Playing several at once would need a list of saved games.
+
 ## How to play
 
 Pick a glowing tile to plan a step, and pick it again, or press **Go**, to take it. Or keep picking, to sketch up to eight turns. The shell grows along with the route, and **The turns ahead** shows what each turn will offer. **Suggest** finishes a plan with its warmest route. **How to play** has the rules and the keys.
@@ -22,8 +29,6 @@ The game and the plans are saved in the browser at every change. Every tab shows
 - A snail with no such move rests.
 - After a move or a rest it grazes, and the tile's mineral joins its lip. The tile regrows, with its heading turned one step clockwise.
 - Each turn that ends beside the vent scores one. The higher score after 20 turns each wins, and equal scores tie.
-
-The brief leaves two things open. It says that a blocked snail may always rest, and here *only* a blocked one may, since otherwise the first snail to reach the vent would never leave. And a rest grazes, since otherwise a blocked shell would never bring a new move round.
 
 A plan treats the rival as an obstacle only until the rival next moves. After each reply, a plan is cut at the first step that can no longer be taken.
 

@@ -133,8 +133,8 @@ fn appraise(game: Game, tile: Tile, skill: Skill) -> Appraisal {
   }
 }
 
-// This depends only on the turn and the tile, so the same moves always get the same replies, and it
-// can't cancel out what a shell is worth.
+// This depends only on the turn and the tile, so the same moves always get the same replies. It
+// can't see the shells, but the Hatchling's is large enough to outweigh any one meal.
 pub fn misjudgment(turn: Size, tile: Tile, skill: Skill) -> Int {
   claim 0 <= result <= skill.haze
 
