@@ -1,4 +1,4 @@
-// Page tests of the saved game, when the page is open in several tabs.
+// Page tests of the saved game, across tabs, reloads and full storage.
 import json
 import random
 import test_tabs { BrowserTab, css, open_tab, wait }
@@ -62,6 +62,23 @@ test "moves that couldn't be saved are saved with the next one that can be" {
   tab.set_storage_full(false)
   take_step(tab)
   expect saved_game(tab) == record_of(1, :forager, "D2 D6 D3 D5")
+}
+
+test "a new game can be played while storage is full, whether or not another was saved" {
+  tab = open_game()
+  if each(false, true) {
+    tab.store(:local, "game", none)
+    tab.reload()
+  }
+
+  tab.set_storage_full(true)
+  tab.click("New game")
+  tab.type("Seafloor", "2")
+  tab.click("Start")
+  plan_route(tab, ["D2", "D3"])
+  take_step(tab)
+  take_step(tab)
+  expect tab.is_visible("Seafloor 2") and tab.texts(css(".prompt b")) == ["Turn 3 of 20"]
 }
 
 // How many turns have been taken, and the steps that are planned.
