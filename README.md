@@ -9,32 +9,38 @@ A strategy game in a web page. Two iron-clad snails compete for the warmth of a 
 
 It's written in Stet, whose pages are experimental. It needs Node 22.15 or later to build, and has only been tried in Chromium.
 
-## Open questions
-
-- **May a snail rest when it isn't blocked?** The brief says that a blocked snail may always rest. Here *only* a blocked one may, since otherwise the first snail to reach the vent would never leave.
-- **Does a rest graze?** Here it does, since otherwise a blocked shell would never bring a new move round.
-- **Should a first visit meet the Hatchling?** The brief's opponent values a mineral by when it will become playable. The Hatchling does, but it misjudges by up to 2.2 warm turns, and a meal is worth 1.5 at most. In 400 games, it passed up a better move with a better meal in 5% of its choices. A first visit could meet the Forager instead, which is harder to beat.
-- **Is one game at a time enough?** Every tab shows the saved game, so a new game in one replaces it in all. Playing several at once would need a list of saved games.
-
 ## How to play
 
 Pick a glowing tile to plan a step, and pick it again, or press **Go**, to take it. Or keep picking, to sketch up to eight turns. The shell grows along with the route, and **The turns ahead** shows what each turn will offer. **Suggest** finishes a plan with its warmest route. **How to play** has the rules and the keys.
 
-The game and the plans are saved in the browser at every change. Every tab shows that one game, so a move or a new game in one is made in them all.
+The game and the plans are saved in the browser at every change. Every tab shows that one game, so a move or a new game in one is made in them all. There's one game at a time, apart from a try's first game.
 
 ## The rules
 
 - Each of the 36 tiles has a mineral, which is a *crawl* of one tile or a *leap* of two, in one of six headings.
 - A whorl is six segments. The one that lies a whorl beneath the lip is *marked*, and so are its two neighbors. A snail moves by one of those three. It can't land on the vent, on its rival or past the edge, though a leap passes over anything.
-- A snail with no such move rests.
+- A snail with no such move rests, and no other snail may.
 - After a move or a rest it grazes, and the tile's mineral joins its lip. The tile regrows, with its heading turned one step clockwise.
 - Each turn that ends beside the vent scores one. The higher score after 20 turns each wins, and equal scores tie.
 
-A plan treats the rival as an obstacle only until the rival next moves. After each reply, a plan is cut at the first step that can no longer be taken.
+A plan treats the rival as an obstacle only until the rival next moves. After each reply, a plan is cut at the first step that can no longer be taken. While there's a plan, the tiles that it grazes show what will have regrown, and the page says so.
+
+## Learning from a finished game
+
+**Turning points.** A move's *cost* is how much worse the Ancient judges it than the move that it would have made there, in warm turns. A finished game lists each person's costliest moves that cost 0.5 or more: three at most, costliest first, and the earlier first on a tie. The computer's moves aren't listed. Whenever the look back is just before a turning point, it marks the tile taken and the better one, and gives each one's meal.
+
+**What the shell remembered.** The look back explains the move just made, and at the end that's the last move. A segment gave a move if it was marked on that turn and led to that tile, so several may have, and none gives a rest. The move's own meal was used on the turns whose moves it gave. If there are none, it was never used, or else it was grazed after turn 15 and was too late to come round.
+
+**A try.** Wherever a person is to move in the look back, **Try again from here** begins a try, with the same seafloor, opponent and moves so far, and no plans. It's played, saved and shared among tabs like any game, and the *first game* is kept with it.
+
+- A finished try shows the first game's score beside its own. A try that's begun from it replaces it, and keeps the same first game.
+- **Back to the first game** drops the try, and asks first if it's unfinished. The question is withdrawn if another tab changes the game meanwhile.
+- A new game or Retry drops both.
+- A tab that hasn't heard of a newer save can't begin or leave a try. It shows the saved game instead.
 
 ## The opponent
 
-It judges a shell by the best path that its segments allow, as if the rival weren't there. A mineral counts only on the turns when it will be marked, from wherever the snail can be by then, and each turn of waiting takes off a tenth of a warm turn. The Hatchling judges the position after its own move, the Forager after your reply, and the Ancient after four turns each. The first two also misjudge each move on purpose, the Hatchling by up to 2.2 warm turns and the Forager by up to 0.3. The figures under Steel's shell are what each meal alone would add. Its choice also counts the tile, and your shell.
+It judges a shell by the best path that its segments allow, as if the rival weren't there. A mineral counts only on the turns when it will be marked, from wherever the snail can be by then, and each turn of waiting takes off a tenth of a warm turn. The Hatchling judges the position after its own move, the Forager after your reply, and the Ancient after four turns each. The first two also misjudge each move on purpose, the Hatchling by up to 2.2 warm turns and the Forager by up to 0.3. A first visit meets the Hatchling. The figures under Steel's shell are what each meal alone would add. Its choice also counts the tile, and your shell.
 
 ## What's proved
 
