@@ -12,6 +12,14 @@ import ./rules/tile { all_tiles }
 pub const long_game = "D2 D6 D3 D5 D2 E5 C2 F4 D3 E4 E3 E5 E4 D5 E5 C4 E6 D5 C5 D3 "
   + "A3 C3 B4 D3 B5 C3 C5 D3 D5 C3 E4 D3 E3 C3 D3 C4 E3 C3 D3 C4"
 
+// A whole game between two people, on seafloor 13.
+pub const friendly_game = "D2 D6 D3 D5 C3 E4 C4 E3 D5 D3 D6 E3 D7 F2 D5 G1 C4 G1 A2 E1 "
+  + "A1 D1 A1 D1 A1 D2 A1 D3 A1 E3 A1 C4 A1 D5 A2 E5 B3 F5 C3 E6"
+
+// The long game, if Brass goes to F3 on turn 7.
+pub const better_game = "D2 D6 D3 D5 D2 E5 C2 F4 D3 E4 E3 E5 F3 D5 E4 C4 E5 D5 F5 D3 "
+  + "D5 C3 E5 D3 C4 C3 C5 D3 C3 E2 C4 D3 D5 C3 C4 C2 D5 C3 D6 D3"
+
 pub fn open_game() -> BrowserTab { open_record(Record { seed: 1, skill: :forager }) }
 
 // `moves` has the names of tiles, with spaces between them.

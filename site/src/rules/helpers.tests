@@ -1,5 +1,6 @@
 import ./game { Game, Seed }
 import ./mineral { Mineral }
+import ./record { Record }
 import ./shell { Shell }
 import ./snail { Snail }
 import ./tile { Heading, Tile }
@@ -25,4 +26,17 @@ pub fn game_after(seed: Seed, picks: [u8]) -> Game {
   }
 
   played
+}
+
+// A whole game between two people, in which the picks choose the moves, over and over.
+pub fn finished_record(seed: Seed, picks: [u8]) -> Record {
+  var played = Game(seed), record = Record { seed, skill: none }
+  while not played.is_over() {
+    pick = if picks.is_empty() { 0 } else { Int(picks[record.moves.size % picks.size]) }
+    tile = played.moves()[pick % played.moves().size]
+    expect played.play(tile)
+    record.moves.push(tile)
+  }
+
+  record
 }

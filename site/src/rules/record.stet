@@ -1,7 +1,7 @@
 // A game written down. Everything else about it can be worked out again from this.
 import json { Json }
 
-import ./game { Game, Seed }
+import ./game { Game, Seed, Side }
 import ./opponent { Appraisal, Skill }
 import ./tile { Tile }
 
@@ -13,6 +13,13 @@ Record is Json
 pub proof fn reads_back(record: Record) {
   claim json.try_decode<Record>(json.encode(record)) == record
 }
+
+// Whether a person plays this side.
+pub fn Record.is_person(self, side: Side) -> Bool { side == :brass or @skill is none }
+
+// Who makes the move that comes after this many others, and on which of their turns.
+pub fn side_of(moves_before: Size) -> Side { if moves_before % 2 == 0 { :brass } else { :steel } }
+pub fn turn_of(moves_before: Size) -> Int { moves_before / 2 + 1 }
 
 // The game after these moves, or none if any of them is illegal.
 pub spec fn replay(start: Game, moves: [Tile]) -> Game? {
