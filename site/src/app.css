@@ -56,6 +56,30 @@ main > :global(.steel) { grid-area: steel }
   background: var(--glass);
 }
 
+.finished .desk {
+  display: grid;
+  grid-template:
+    "verdict points history commentary" 1fr
+    "again points history commentary" auto
+    "again points scrubber commentary" auto / 15.6rem 21rem minmax(0, 1.4fr) minmax(0, 1fr);
+  gap: 0.1rem 1rem;
+  min-height: 12.6rem;
+}
+
+.desk :global(.verdict) { grid-area: verdict }
+.desk :global(.turning-points) { grid-area: points }
+.desk :global(.scrubber) { grid-area: scrubber }
+.desk :global(.commentary) { grid-area: commentary }
+.desk :global(.history) { grid-area: history }
+.desk :global(.again) { grid-area: again }
+
+@media (max-width: 76rem) {
+  .finished .desk {
+    grid-template: "verdict scrubber" "points commentary" "again history" / repeat(2, minmax(0, 1fr));
+    gap: 0.5rem 1.5rem;
+  }
+}
+
 /* A tablet has the seafloor across the top, and the two shells side by side beneath it. */
 @media (max-width: 60rem) {
   .page { padding: 0.6rem 0.6rem 4.5rem }
@@ -72,6 +96,7 @@ main > :global(.steel) { grid-area: steel }
     margin-inline: auto;
   }
 
+  .finished { grid-template-areas: "seafloor seafloor" "desk desk" "brass steel" }
   .desk { flex-wrap: wrap; justify-content: center }
 }
 
@@ -79,4 +104,9 @@ main > :global(.steel) { grid-area: steel }
   .corner-score { display: grid }
   main { grid-template: "seafloor" "brass" "desk" "steel" / minmax(0, 1fr) }
   .finished { grid-template-areas: "seafloor" "desk" "brass" "steel" }
+
+  /* The commentary changes its height, so it comes after the controls that change it. */
+  .finished .desk {
+    grid-template: "verdict" "points" "scrubber" "commentary" "history" "again" / minmax(0, 1fr);
+  }
 }

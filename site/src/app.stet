@@ -8,7 +8,7 @@ import ./rules/game { Side }
 import ./rules/plan { Plan }
 import ./session
 import ./sound
-import ./views/board { Board }
+import ./views/board { Board, Legend }
 import ./views/choices { Choices }
 import ./views/controls { Controls }
 import ./views/ending { Ending, Keepsake }
@@ -52,6 +52,7 @@ view Page() {
             </span>
           }
         </div>
+        <Legend/>
       </div>
       for side in Side.all { <Player side={side}/> }
       if session.is_finished {

@@ -41,6 +41,19 @@ pub fn open_saved(text: Str) -> BrowserTab {
   tab
 }
 
+// Opens a finished game, and waits for the Ancient to judge it.
+pub fn open_judged(record: Record) -> BrowserTab {
+  tab = open_record(record)
+  wait(1s)
+  tab
+}
+
+pub fn turning_points(tab: BrowserTab, side: Str) -> List<Text> {
+  tab.texts(css(".turning-points .{side} :is(.point, .none)"))
+}
+
+pub const no_turning_point = "No turning point: no move cost half a warm turn or more."
+
 pub fn saved_game(tab: BrowserTab) -> Record? {
   json.try_decode<Record>(try tab.stored(:local, "game"))
 }

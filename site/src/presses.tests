@@ -17,9 +17,15 @@ fn open_with_two_plans() -> BrowserTab {
 }
 
 test "a double click on the last Go doesn't erase the finished game" {
-  // On this phone, "Retry this seafloor" appears under the right-hand end of Go.
+  set_time_limit(120s)
+
+  // The phone is made just so tall that "Retry this seafloor" appears under Go.
+  finished = open_record(record_of(1, none, long_game))
+  finished.resize(390, 820)
+  retry = finished.bounding_box("Retry this seafloor")
+  finished.close()
   tab = open_record(record_of(1, none, long_game[..3 * 39]))
-  tab.resize(390, 820)
+  tab.resize(390, (retry.y + retry.height / 2.0 + 34.0).to_int() else panic("it has a place"))
   plan_route(tab, ["C4"])
   tab.point_at(css(".go"), tab.bounding_box(css(".go")).width - 20.0, 18.0)
   for _ in 0..2 {

@@ -32,6 +32,19 @@
 .covered .deposit { transform: translateY(34px) scale(0.46); opacity: 1 }
 .growth { animation: regrow 500ms ease-out }
 
+.legend {
+  display: grid;
+  place-content: center;
+  min-height: 1lh;
+  margin-block: -0.2rem -0.4rem;
+  font-size: 0.85rem;
+  line-height: 1.35rem;
+}
+
+@media (max-width: 76rem) {
+  :global(.finished) .legend { min-height: 2lh }
+}
+
 @keyframes regrow {
   from { rotate: -60deg; scale: 0.4 }
 }

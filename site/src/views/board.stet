@@ -1,4 +1,5 @@
 // The seafloor, with the vent and the snails on it. Its minerals are as the plan would leave them.
+import ../review
 import ../rules/game { Side }
 import ../rules/tile { Tile, all_tiles }
 import ../session
@@ -6,6 +7,7 @@ import ./gem { Gem }
 import ./geometry
 import ./route { Route }
 import ./snail_token { SnailToken }
+import ./turning_points { Alternatives, Fork }
 import ./vent { Vent }
 
 pub view Board() {
@@ -19,7 +21,15 @@ pub view Board() {
       <SnailToken snail={session.plan.snail} side={session.planner} is_ghost={true}/>
     }
     <Route/>
+    if review.turning_point is some(point) { <Fork point={point}/> }
   </svg>
+}
+
+// Says what the marks on the seafloor mean. It keeps its room when there are none.
+pub view Legend() {
+  <div class="legend" aria-live="polite">
+    if review.turning_point is some(point) { <Alternatives point={point}/> }
+  </div>
 }
 
 // A click on a tile plans a step to it, and a second click takes that step if it's the only one.

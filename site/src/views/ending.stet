@@ -5,6 +5,8 @@ import ../rules/shell
 import ../rules/snail { Snail }
 import ../rules/tile { Heading }
 import ../session
+import ./look_back { Scrubber }
+import ./turning_points { TurningPoints }
 
 pub view Ending(on.new_game) {
   live last = session.record.game_after(session.record.moves.size)
@@ -13,6 +15,8 @@ pub view Ending(on.new_game) {
     <h2>{headline(@last)}</h2>
     <p>"Turns beside the vent: Brass {@last.brass.warmth()}, Steel {@last.steel.warmth()}"</p>
   </div>
+  <TurningPoints/>
+  <Scrubber/>
   <div class="history">
     <svg
       viewBox="0 0 {turn_count} {turn_count}"
@@ -25,16 +29,6 @@ pub view Ending(on.new_game) {
         <polyline class={side.name} points={race_line(@last.snail(side))}/>
       }
     </svg>
-    <label>
-      <span>"Drag to look back"</span>
-      <input
-        type="range"
-        min="0"
-        max={2 * turn_count}
-        value={session.moves_shown}
-        on.input={session.look_back_to(value)}
-      />
-    </label>
   </div>
   <div class="again">
     <button class="primary" disabled={session.is_handing_over} on.click={on.new_game()}>

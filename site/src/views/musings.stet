@@ -69,11 +69,13 @@ view Weighed(appraisal: Appraisal, is_chosen: Bool) {
     if is_chosen { <span class="sr-only">"Chosen: "</span> }
     <span class.warm={appraisal.tile.is_beside_vent()}>"{appraisal.tile.name()} "</span>
     <GemIcon mineral={appraisal.meal}/>
-    <b>" +{(F64(appraisal.worth) / F64(foresight.warm_turn)).to_fixed(1)}"</b>
+    <b>" +{in_warm_turns(appraisal.worth)}"</b>
   </li>
 }
 
-fn turns(season: Season) -> Text {
+pub fn in_warm_turns(worth: Int) -> Text { (F64(worth) / F64(foresight.warm_turn)).to_fixed(1) }
+
+pub fn turns(season: Season) -> Text {
   if season.first == season.last {
     "turn {season.first}"
   } else {

@@ -1,0 +1,38 @@
+// What there is to learn from the game, once it's finished.
+import worker
+
+import ./rules/game { Side }
+import ./rules/hindsight { Judgment }
+import ./rules/record { Record }
+import ./session
+
+data Review { record: Record, points: List<Judgment> }
+
+var latest: Review? = none
+
+// Every person's turning points. It's none during play, and while the Ancient is judging.
+pub live turning_points: List<Judgment>? = if @latest is some(review)
+    and review.record == session.record {
+  review.points
+} else {
+  none
+}
+
+// The turning point whose move comes next in the look back.
+pub live turning_point = @turning_points?.first_where(point => {
+  point.moves_before == session.moves_shown
+})
+
+// Judging takes up to forty of the Ancient's searches, which would hold up the last move.
+task judge {
+  run while session.is_finished
+  restart on session.record
+
+  record = copy session.record
+  points = await worker.run(() => points_of(record)) else points_of(record)
+  @latest = Review { record, points }
+}
+
+fn points_of(record: Record) -> List<Judgment> {
+  Side.all.flat_map(side => hindsight.turning_points(record, side))
+}
