@@ -2,6 +2,7 @@ import widgets/tooltips
 
 import ./current
 import ./keys
+import ./review
 import ./routes
 import ./rules/contest { Contest }
 import ./rules/game { Side }
@@ -79,6 +80,7 @@ view Player(side: Side) {
     snail={session.game.snail(side)}
     plan={@plan}
     next_meal={if @is_planning { session.eyed_meal } else { none }}
+    sources={if review.last_move is some(move) and move.side == side { move.sources } else { [] }}
     is_moving={session.game.mover() == side and not session.game.is_over()}
     has_won={session.game.outcome() == :won(side)}
   >

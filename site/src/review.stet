@@ -3,7 +3,10 @@ import worker
 
 import ./rules/game { Side }
 import ./rules/hindsight { Judgment }
-import ./rules/record { Record }
+import ./rules/memory { Fate }
+import ./rules/mineral { Mineral }
+import ./rules/record { Record, side_of, turn_of }
+import ./rules/tile { Tile }
 import ./session
 
 data Review { record: Record, points: List<Judgment> }
@@ -35,4 +38,26 @@ task judge {
 
 fn points_of(record: Record) -> List<Judgment> {
   Side.all.flat_map(side => hindsight.turning_points(record, side))
+}
+
+// `sources` has the positions of the segments that gave the move, so it's empty for a rest.
+pub data Recollection { side: Side, turn: Int, tile: Tile, sources: List<Int>, meal: Mineral, fate: Fate }
+
+// The move that led to the position on show.
+pub live last_move: Recollection? = if session.is_finished and session.moves_shown > 0 {
+  recall(session.record, session.moves_shown - 1)
+} else {
+  none
+}
+
+fn recall(record: Record, moves_before: Size) -> Recollection {
+  tile = record.moves[moves_before]
+  Recollection {
+    side: side_of(moves_before),
+    turn: turn_of(moves_before),
+    tile,
+    sources: memory.sources_of(record, moves_before),
+    meal: record.game_after(moves_before).floor.at(tile),
+    fate: memory.fate_of(record, moves_before),
+  }
 }

@@ -65,7 +65,7 @@ pub fn catch_up() {
 }
 
 pub fn look_back_to(count: Int) {
-  if @is_finished { @looking_back_to = count }
+  if @is_finished and 0 <= count <= @record.moves.size { @looking_back_to = count }
 }
 
 pub fn eye(tile: Tile?) { @eyed = tile }

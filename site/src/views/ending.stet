@@ -5,7 +5,7 @@ import ../rules/shell
 import ../rules/snail { Snail }
 import ../rules/tile { Heading }
 import ../session
-import ./look_back { Scrubber }
+import ./look_back { Commentary, Scrubber }
 import ./turning_points { TurningPoints }
 
 pub view Ending(on.new_game) {
@@ -17,6 +17,7 @@ pub view Ending(on.new_game) {
   </div>
   <TurningPoints/>
   <Scrubber/>
+  <Commentary/>
   <div class="history">
     <svg
       viewBox="0 0 {turn_count} {turn_count}"

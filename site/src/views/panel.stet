@@ -14,6 +14,7 @@ pub view Panel(
   snail: Snail,
   plan: Plan,
   next_meal: Mineral?,
+  sources: List<Int>,
   is_moving: Bool,
   has_won: Bool,
   children: view(),
@@ -52,6 +53,7 @@ pub view Panel(
         side={side}
         real_lip={snail.shell.lip()}
         next_meal={next_meal}
+        sources={sources}
       />
     </div>
     children()

@@ -39,6 +39,9 @@
 .spent .inlay, .too_late .inlay { opacity: 0.3 }
 .planned .plate { stroke: var(--route); stroke-dasharray: 3 3; fill-opacity: 0.55 }
 
+.source .inlay { opacity: 1 }
+.ring { fill: #0a1118; stroke: var(--route); stroke-width: 6; filter: drop-shadow(0 0 8px var(--route)) }
+
 .window {
   fill: none;
   stroke: white;

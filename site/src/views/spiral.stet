@@ -14,8 +14,9 @@ const growth_lines: Text = geometry.growth_lines()
 // The larval shell, which is only there to fill the middle.
 const larval_segments = 18
 
-// Segments from `real_lip` on are only planned. `next_meal` is previewed in the gap at the lip.
-pub view Spiral(shell: Shell, side: Side, real_lip: Int, next_meal: Mineral?) {
+// Segments from `real_lip` on are only planned. `next_meal` is previewed in the gap at the lip, and
+// the segments at the positions in `sources` are ringed.
+pub view Spiral(shell: Shell, side: Side, real_lip: Int, next_meal: Mineral?, sources: List<Int> = []) {
   <svg class="spiral" viewBox="-100 -90 182 204" role="group" aria-label="{side.label}'s shell">
     <g aria-hidden="true">
       <path class="casing" d={geometry.spiral_band(1, whorl)}/>
@@ -31,7 +32,7 @@ pub view Spiral(shell: Shell, side: Side, real_lip: Int, next_meal: Mineral?) {
       }
     </g>
     for index, mineral in shell.segments key index {
-      <Segment shell={shell} index={index} mineral={mineral} is_planned={index >= real_lip}/>
+      <Segment shell={shell} index={index} mineral={mineral} is_planned={index >= real_lip} is_source={sources.has(index)}/>
     }
     if shell.turn() <= game.turn_count {
       <path class="window" d={marked_outline}/>
@@ -49,17 +50,18 @@ fn stage_of(shell: Shell, index: Size) -> Stage {
   if shell.is_marked(index) { :marked } else { :waiting }
 }
 
-view Segment(shell: Shell, index: Size, mineral: Mineral, is_planned: Bool) {
+view Segment(shell: Shell, index: Size, mineral: Mineral, is_planned: Bool, is_source: Bool) {
   age = shell.lip() - index
   stage = stage_of(shell, index)
-  gem_scale = if stage == :marked { 0.88 } else { 0.75 }
+  gem_scale = if stage == :marked or is_source { 0.88 } else { 0.75 }
   middle = geometry.spiral_point(0.0, 0.795)
 
   <g
     class="place segment {stage.name} {mineral.heading.name}"
     class.planned={is_planned}
+    class.source={is_source}
     role="img"
-    aria-label="{mineral.movement()}, {stage.name.replace("_", " ")}"
+    aria-label="{mineral.movement()}, {stage.name.replace("_", " ")}{if is_source { ", gave the last move" } else { "" }}"
     style.rotate="{geometry.spiral_turn(age)}deg"
     style.scale="{geometry.spiral_scale(F64(age))}"
   >
@@ -70,6 +72,7 @@ view Segment(shell: Shell, index: Size, mineral: Mineral, is_planned: Bool) {
       class="inlay"
       style.transform="translate(0, {middle.y}px) rotate({-geometry.spiral_turn(age)}deg) scale({gem_scale})"
     >
+      if is_source { <circle class="ring" r="27"/> }
       <Gem mineral={mineral}/>
     </g>
   </g>
