@@ -22,9 +22,8 @@ pub live turning_points: List<Judgment>? = if @latest is some(review)
 }
 
 // The turning point whose move comes next in the look back.
-pub live turning_point = @turning_points?.first_where(point => {
-  point.moves_before == session.moves_shown
-})
+pub live turning_point =
+  @turning_points?.first_where(point => { point.moves_before == session.moves_shown })
 
 // Judging takes up to forty of the Ancient's searches, which would hold up the last move.
 task judge {
@@ -41,7 +40,14 @@ fn points_of(record: Record) -> List<Judgment> {
 }
 
 // `sources` has the positions of the segments that gave the move, so it's empty for a rest.
-pub data Recollection { side: Side, turn: Int, tile: Tile, sources: List<Int>, meal: Mineral, fate: Fate }
+pub data Recollection {
+  side: Side,
+  turn: Int,
+  tile: Tile,
+  sources: List<Int>,
+  meal: Mineral,
+  fate: Fate,
+}
 
 // The move that led to the position on show.
 pub live last_move: Recollection? = if session.is_finished and session.moves_shown > 0 {

@@ -1,12 +1,13 @@
 // The game in progress, with its record and who plays it.
-import ./game { Game, Seed, is_one_move_on }
+import ./game { Game, Seed, is_one_move_on, turn_count }
 import ./opponent { Skill }
-import ./record { Record, replay }
+import ./record { Record, replay, side_of }
 import ./tile { Tile }
 
 pub type Contest { pub readonly record: Record, pub readonly game: Game }
   // The record has only legal moves, and they lead to this game.
   claim identical(some(@game), replay(Game(@record.seed), @record.moves))
+  claim keeps_a_whole_game(@record)
   // No method, even one that's added later, can do more than add one legal move at the end.
   claim every method {
     identical(self, old self) or any tile: Tile { has_gone_on(old self, tile, self) }
@@ -19,15 +20,20 @@ pub spec fn has_gone_on(before: Contest, tile: Tile, after: Contest) -> Bool {
 
 pub fn Contest.new(seed: Seed, skill: Skill?) -> Contest {
   claim result.record.seed == seed and result.record.skill == skill
-  claim result.record.moves.is_empty()
+  claim result.record.moves.is_empty() and result.record.first_game is none
 
   Contest { record: Record { seed, skill }, game: Game(seed) }
 }
 
-// A saved record may have been edited, so it's none if any move is illegal.
+// A saved record may have been edited, so it's none if any move is illegal, or if it's a try whose
+// first game isn't finished.
 pub fn Contest.resumed(record: Record) -> Contest? {
-  claim (result is none) == (replay(Game(record.seed), record.moves) is none)
+  claim (result is none) == not is_legal(record)
   claim if result is some(contest) { contest.record == record }
+
+  if record.first() is some(first) {
+    if not (try first.replayed(first.moves.size)).is_over() { return none }
+  }
 
   Contest { record, game: try record.replayed(record.moves.size) }
 }
@@ -95,7 +101,39 @@ pub fn Contest.save_over(self, edit saved: Record?) -> Bool {
   true
 }
 
-spec fn is_legal(record: Record) -> Bool { replay(Game(record.seed), record.moves) is not none }
+// Whether a try can begin after this many moves, which is wherever a person was to move.
+pub fn Contest.offers_try(self, count: Size) -> Bool {
+  @game.is_over() and count < 2 * turn_count and @record.is_person(side_of(count))
+}
+
+// Writes a try over this game. Returns false if none is offered there, or another game is saved.
+pub fn Contest.begin_try(self, count: Size, edit saved: Record?) -> Bool {
+  if saved != @record or not @offers_try(count) { return false }
+  saved = Record {
+    ..@record,
+    moves: @record.moves[..count],
+    first_game: @record.first_game else @record.moves,
+  }
+
+  true
+}
+
+// Writes the first game over this try. Returns false if it isn't a try, or another game is saved.
+pub fn Contest.leave_try(self, edit saved: Record?) -> Bool {
+  if saved != @record { return false }
+  saved = @record.first() else return false
+  true
+}
+
+spec fn is_legal(record: Record) -> Bool {
+  replay(Game(record.seed), record.moves) is not none and keeps_a_whole_game(record)
+}
+
+// A try's first game is legal too, and is finished.
+pub spec fn keeps_a_whole_game(record: Record) -> Bool {
+  moves = record.first_game else return true
+  replay(Game(record.seed), moves) is some(end) and end.is_over()
+}
 
 fn Contest.advance(edit self, tile: Tile) {
   proved require @game.moves().has(tile)

@@ -1,4 +1,5 @@
-import ./helpers { at }
+import ../page { better_game, long_game, record_of }
+import ./helpers { at, finished_record }
 
 test "against the computer, neither player can take the other's turn" {
   var contest = Contest(1, :forager)
@@ -23,4 +24,63 @@ test "a whole game can be resumed, but not with a move after its end" (seed: See
   record = contest.record
   expect record.moves.size == 40 and Contest.resumed(record) == contest
   expect Contest.resumed(Record { ..record, moves: record.moves + [extra] }) is none
+}
+
+fn resume(saved: Record?) -> Contest {
+  Contest.resumed(saved else panic("a game is saved")) else panic("it's legal")
+}
+
+test "a try is offered in a finished game, wherever a person was to move" {
+  counts = List.filled_by(42, count => count)
+  offered = [
+    record_of(1, :forager, long_game),
+    record_of(1, none, long_game),
+    record_of(1, none, long_game[..3 * 39]),
+  ].map(record => counts.filter(count => resume(record).offers_try(count)))
+  expect offered[0] == List.filled_by(20, i => 2 * i)
+  expect offered[1] == counts[..40] and offered[2].is_empty()
+}
+
+test "tries begin as the game stood, and leave the first game as it was" (
+  seed: Seed,
+  picks: List<u8>,
+  counts: [u8; 3],
+) {
+  first = finished_record(seed, picks)
+  var saved: Record? = copy first
+  for number in counts {
+    (finished, count) = (resume(saved), Int(number) % 40)
+    expect finished.begin_try(count, edit saved)
+    var tried = resume(saved)
+    expect tried.game == finished.record.game_after(count)
+    while tried.game.moves().last() is some(tile) {
+      expect tried.play(tile) and tried.save_over(edit saved)
+    }
+  }
+
+  expect resume(saved).leave_try(edit saved) and saved == first
+  expect not resume(saved).leave_try(edit saved) and saved == first
+}
+
+test "a game that's out of date can't begin a try, leave one or move in one" {
+  first = record_of(1, :forager, long_game)
+  finished = Record { ..record_of(1, :forager, better_game), first_game: first.moves }
+  begun = Record { ..finished, moves: first.moves[..12] }
+  retried = Record { ..first, moves: first.moves[..12] }
+  games = [first, finished, begun, Record { ..finished, moves: finished.moves[..14] }, retried]
+  for stale in games {
+    for newer in games.filter(game => game != stale) {
+      var saved: Record? = copy newer, moved = resume(stale)
+      expect not moved.begin_try(12, edit saved) and not moved.leave_try(edit saved)
+      expect not (moved.play(at(-1, 2)) and moved.save_over(edit saved))
+      expect saved == newer
+    }
+  }
+}
+
+test "a try is refused if its first game is unfinished or illegal" {
+  moves = record_of(1, none, long_game).moves
+  for first_game in [moves[..0], moves[..39], moves.reversed()[..]] {
+    expect Contest.resumed(Record { seed: 1, skill: none, first_game: first_game }) is none
+  }
 }

@@ -5,8 +5,15 @@ import ./game { Game, Seed, Side }
 import ./opponent { Appraisal, Skill }
 import ./tile { Tile }
 
-// `skill` is that of the computer, which plays Steel. It's none when two people play.
-pub data Record { seed: Seed, skill: Skill?, moves: List<Tile> = [] }
+// `skill` is that of the computer, which plays Steel. It's none when two people play. In a try,
+// `first_game` has the moves of the first game, so that the two are always saved together.
+pub data Record {
+  seed: Seed,
+  skill: Skill?,
+  moves: List<Tile> = [],
+  first_game: List<Tile>? = none,
+}
+
 Record is Json
 
 // A record reads back from its saved text as it was.
@@ -14,11 +21,17 @@ pub proof fn reads_back(record: Record) {
   claim json.try_decode<Record>(json.encode(record)) == record
 }
 
+// The record of a try's first game, or none if this isn't a try.
+pub fn Record.first(self) -> Record? { Record { ..self, moves: try @first_game, first_game: none } }
+
 // Whether a person plays this side.
 pub fn Record.is_person(self, side: Side) -> Bool { side == :brass or @skill is none }
 
 // Who makes the move that comes after this many others, and on which of their turns.
-pub fn side_of(moves_before: Size) -> Side { if moves_before % 2 == 0 { :brass } else { :steel } }
+pub fn side_of(moves_before: Size) -> Side {
+  if moves_before % 2 == 0 { :brass } else { :steel }
+}
+
 pub fn turn_of(moves_before: Size) -> Int { moves_before / 2 + 1 }
 
 // The game after these moves, or none if any of them is illegal.

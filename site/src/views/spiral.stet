@@ -16,7 +16,13 @@ const larval_segments = 18
 
 // Segments from `real_lip` on are only planned. `next_meal` is previewed in the gap at the lip, and
 // the segments at the positions in `sources` are ringed.
-pub view Spiral(shell: Shell, side: Side, real_lip: Int, next_meal: Mineral?, sources: List<Int> = []) {
+pub view Spiral(
+  shell: Shell,
+  side: Side,
+  real_lip: Int,
+  next_meal: Mineral?,
+  sources: List<Int> = [],
+) {
   <svg class="spiral" viewBox="-100 -90 182 204" role="group" aria-label="{side.label}'s shell">
     <g aria-hidden="true">
       <path class="casing" d={geometry.spiral_band(1, whorl)}/>
@@ -32,7 +38,13 @@ pub view Spiral(shell: Shell, side: Side, real_lip: Int, next_meal: Mineral?, so
       }
     </g>
     for index, mineral in shell.segments key index {
-      <Segment shell={shell} index={index} mineral={mineral} is_planned={index >= real_lip} is_source={sources.has(index)}/>
+      <Segment
+        shell={shell}
+        index={index}
+        mineral={mineral}
+        is_planned={index >= real_lip}
+        is_source={sources.has(index)}
+      />
     }
     if shell.turn() <= game.turn_count {
       <path class="window" d={marked_outline}/>
