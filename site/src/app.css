@@ -18,6 +18,7 @@ main {
   margin-inline: auto;
 }
 
+.settling { pointer-events: none }
 main > :global(.brass) { grid-area: brass }
 main > :global(.steel) { grid-area: steel }
 

@@ -1,3 +1,4 @@
+import widgets/dialog
 import widgets/tooltips
 
 import ./current
@@ -26,10 +27,13 @@ import ./views/timeline { Timeline }
 claim never uses Contest.new except [current.start, current.resumed]
 claim never uses Contest.resumed except [current.resumed, Contest.save_over]
 
-// Only a new game can replace the saved one. Every move goes through Contest.save_over.
+// Only a new game can replace the saved one. Every move goes through Contest.save_over, and a try
+// through Contest.begin_try and Contest.leave_try.
 claim never uses Storage.set except [
   current.start,
   current.save,
+  current.begin_try,
+  current.leave_try,
   routes.set,
   routes.clear,
   sound.toggle,
@@ -42,7 +46,7 @@ view Page() {
   <div class="page dark" on.keydown={keys.press(event)}>
     <Snow/>
     <Masthead on.help={@is_reading_rules = true} on.new_game={@is_setting_up = true}/>
-    <main class.finished={session.is_finished}>
+    <main class.finished={session.is_finished} class.settling={session.is_settling_in}>
       <div class="seafloor">
         <Status/>
         <div class="frame">
@@ -66,6 +70,7 @@ view Page() {
     </main>
     if @is_setting_up { <NewGame on.close={@is_setting_up = false}/> }
     if @is_reading_rules { <Help on.close={@is_reading_rules = false}/> }
+    <dialog.ConfirmDialog/>
     <tooltips.Tooltips/>
   </div>
 }

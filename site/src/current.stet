@@ -26,7 +26,7 @@ pub fn random_seed() -> Seed { 1 + Random.below(max_seed) }
 pub fn start(seed: Seed, skill: Skill?) { @saved.set(Contest(seed, skill).record) }
 
 // Saves the game that's on show if none has been saved, so that a plan for it outlasts a reload.
-pub fn keep_first_game() {
+pub fn keep_unsaved_game() {
   if @saved.value != @contest.record { _ = save(@contest) }
 }
 
@@ -40,6 +40,18 @@ pub fn play(tile: Tile) -> Bool {
 pub fn reply() -> Bool {
   var next = copy @contest
   next.reply() and save(next)
+}
+
+// Begins a try after this many moves, or returns false if it's refused.
+pub fn begin_try(count: Size) -> Bool {
+  shown = copy @contest
+  @saved.change((edit last) => shown.begin_try(count, edit last))
+}
+
+// Goes back to the first game, or returns false if that's refused.
+pub fn leave_try() -> Bool {
+  shown = copy @contest
+  @saved.change((edit last) => shown.leave_try(edit last))
 }
 
 // Returns false if another tab has changed the game, and this one hadn't heard yet.

@@ -1,4 +1,6 @@
 // The game as the page shows it, and what each player has planned.
+import widgets/dialog
+
 import ./current
 import ./routes
 import ./rules/game { Seed, Side }
@@ -34,15 +36,18 @@ pub live game = if @looking_back_to is some(count) {
   current.contest.game
 }
 
+pub live is_try = @record.first_game is not none
+pub live offers_try = current.contest.offers_try(@moves_shown)
 pub live reasoning = @record.reasoning_after(@moves_shown)
 
 // The side whose plan is on show. Against the computer, that's always Brass.
 pub live planner: Side = if @record.skill is none { @game.mover() } else { :brass }
-pub live plan = Plan.along(@game, @planner, routes.of(@planner))
+pub live plan = Plan.along(@game, @planner, if @is_finished { [] } else { routes.of(@planner) })
 pub live is_computers_turn = current.contest.is_computers_turn()
 pub live can_plan = not @is_finished and not @plan.is_full()
 pub live targets: List<Tile> = if @can_plan { @plan.moves() } else { [] }
 pub live is_handing_over = hand_over.running
+pub live is_settling_in = settle_in.running
 pub live can_go = not @is_computers_turn and not @is_handing_over and not @plan.steps.is_empty()
 
 pub live eyed_meal = if @eyed is some(tile) and @targets.has(tile) {
@@ -62,6 +67,45 @@ pub fn catch_up() {
   @looking_back_to = none
   @notice = none
   @eyed = none
+  ask_to_leave_try.stop()
+}
+
+// Begins a try from the position on show.
+pub fn try_again() {
+  if current.begin_try(@moves_shown) { settle_in() }
+}
+
+pub fn back_to_first_game() {
+  if @is_finished { leave_try() } else { ask_to_leave_try() }
+}
+
+// The question is withdrawn if another tab changes the game, since it was about the old one.
+action ask_to_leave_try() {
+  skip if running
+
+  is_sure = await dialog.confirm(
+    "Drop this try?",
+    detail: "It isn't finished, and its moves won't be kept.",
+    accept: "Drop the try",
+    decline: "Keep playing",
+    is_destructive: true,
+  )
+  if is_sure { leave_try() }
+}
+
+fn leave_try() {
+  if current.leave_try() { settle_in() }
+}
+
+// The button that led here has gone, so the focus goes to the line above the seafloor. Another has
+// taken its place, perhaps Retry, so the page waits out a double click.
+action settle_in() {
+  restart if running
+
+  routes.clear()
+  Window.focus("prompt")
+  catch_up()
+  await sleep(double_click_time)
 }
 
 pub fn look_back_to(count: Int) {
@@ -94,7 +138,7 @@ pub fn suggest() {
 }
 
 fn set_route(route: [Tile]) {
-  current.keep_first_game()
+  current.keep_unsaved_game()
   routes.set(@planner, route)
   @notice = none
   @eyed = none

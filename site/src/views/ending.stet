@@ -14,6 +14,10 @@ pub view Ending(on.new_game) {
   <div class="verdict" role="status">
     <h2>{headline(@last)}</h2>
     <p>"Turns beside the vent: Brass {@last.brass.warmth()}, Steel {@last.steel.warmth()}"</p>
+    if session.record.first() is some(first) {
+      before = first.game_after(first.moves.size)
+      <p>"In the first game: Brass {before.brass.warmth()}, Steel {before.steel.warmth()}"</p>
+    }
   </div>
   <TurningPoints/>
   <Scrubber/>

@@ -17,11 +17,14 @@ input { width: 100%; height: 1.7rem; min-height: 0; margin: 0 }
 
 .commentary {
   display: grid;
-  grid-template: 1fr auto / minmax(0, 1fr) auto;
+  grid-template: auto 1fr / minmax(0, 1fr) auto;
   align-items: center;
   font-size: 0.88rem;
   line-height: 1.3;
 }
+
+/* This keeps its height, so that nothing moves as the button comes and goes. */
+.invitation { grid-column: 1 / -1; display: grid; align-items: center; min-height: 2.75rem }
 
 .words { display: grid; gap: 0.35rem }
 p { margin: 0 }

@@ -42,6 +42,13 @@ pub view Scrubber() {
 
 pub view Commentary() {
   <div class="commentary">
+    <div class="invitation">
+      if session.offers_try {
+        <button class="primary" on.click={session.try_again()}>"Try again from here"</button>
+      } else {
+        <p class="muted">"To try again, look back to a turn of yours."</p>
+      }
+    </div>
     <div class="words" aria-live="polite">
       if review.last_move is some(move) {
         <p class="origin {move.side.name}"><b>{deed(move)}</b>" {origin(move.sources)}"</p>

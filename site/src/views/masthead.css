@@ -18,6 +18,7 @@ hgroup {
 
 h1 { margin: 0; font-size: 1.6rem }
 p { margin: 0; color: #9db2c1 }
+.try { display: flex; flex-wrap: wrap; align-items: baseline; gap: 0.25rem 0.6rem }
 .seed { color: var(--muted-foreground); font-size: 0.85rem; white-space: nowrap }
 
 @media (max-width: 60rem) {

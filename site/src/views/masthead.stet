@@ -8,7 +8,16 @@ pub view Masthead(on.help, on.new_game) {
   <header>
     <hgroup>
       <h1>"The Iron Shell Remembers"</h1>
-      <p>"Spend the most turns beside the vent. What you graze becomes your moves."</p>
+      if session.is_try {
+        <p class="try">
+          <span><span class="badge primary">"A try"</span>" Your first game is kept."</span>
+          <button class="small" on.click={session.back_to_first_game()}>
+            "Back to the first game"
+          </button>
+        </p>
+      } else {
+        <p>"Spend the most turns beside the vent. What you graze becomes your moves."</p>
+      }
     </hgroup>
     <span class="seed">"Seafloor {session.record.seed}"</span>
     <button

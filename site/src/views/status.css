@@ -1,4 +1,4 @@
-.prompt { margin: 0; text-align: center }
+.prompt { margin: 0; outline: none; text-align: center }
 
 b {
   margin-right: 0.4rem;

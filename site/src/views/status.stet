@@ -5,7 +5,7 @@ import ../session
 pub view Status() {
   live turn = min(session.game.steel.shell.turn(), turn_count)
 
-  <p class="prompt" role="status">
+  <p class="prompt" id="prompt" role="status" tabindex="-1">
     <b>"Turn {@turn} of {turn_count}"</b>
     " "
     <span class.warning={session.notice is not none}>{advice()}</span>
