@@ -62,7 +62,7 @@ main > :global(.steel) { grid-area: steel }
   grid-template:
     "verdict points history commentary" 1fr
     "again points history commentary" auto
-    "again points scrubber commentary" auto / 15.6rem 21rem minmax(0, 1.4fr) minmax(0, 1fr);
+    "again points scrubber commentary" auto / 15.6rem 20rem minmax(0, 1.5fr) minmax(0, 1fr);
   gap: 0.1rem 1rem;
   min-height: 12.6rem;
 }
@@ -76,8 +76,11 @@ main > :global(.steel) { grid-area: steel }
 
 @media (max-width: 76rem) {
   .finished .desk {
-    grid-template: "verdict scrubber" "points commentary" "again history" / repeat(2, minmax(0, 1fr));
-    gap: 0.5rem 1.5rem;
+    grid-template:
+      "verdict again again"
+      "points history commentary" 1fr
+      "points scrubber commentary" / 20rem minmax(0, 1.4fr) minmax(0, 1fr);
+    gap: 0.5rem 1rem;
   }
 }
 
@@ -99,6 +102,10 @@ main > :global(.steel) { grid-area: steel }
 
   .finished { grid-template-areas: "seafloor seafloor" "desk desk" "brass steel" }
   .desk { flex-wrap: wrap; justify-content: center }
+
+  .finished .desk {
+    grid-template: "verdict again" "points scrubber" "history commentary" / minmax(0, 1fr) minmax(0, 1fr);
+  }
 }
 
 @media (max-width: 44rem) {

@@ -37,7 +37,7 @@
   place-content: center;
   min-height: 1lh;
   margin-block: -0.2rem -0.4rem;
-  font-size: 0.85rem;
+  font-size: 0.82rem;
   line-height: 1.35rem;
 }
 

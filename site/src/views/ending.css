@@ -3,25 +3,15 @@ h2 { margin: 0; color: var(--route); font: 700 1.6rem var(--font-heading) }
 p { margin: 0; color: #9db2c1; font-size: 0.85rem }
 .keepsake { padding: 0 1rem 1.5rem; font: italic 1.1rem var(--font-heading); text-align: center }
 
-.history { display: grid; align-content: center }
-
-svg {
-  width: calc(100% - 1rem);
-  height: 4.2rem;
-  margin-inline: 0.5rem;
-  overflow: visible;
-}
-
-polyline, .cursor { fill: none; vector-effect: non-scaling-stroke; stroke-linejoin: round }
-polyline { stroke: var(--metal); stroke-width: 2.5 }
-.steel { stroke-dasharray: 6 3 }
-.cursor { stroke: rgb(255 255 255 / 30%) }
-
 .again { display: grid; align-content: center; gap: 0.4rem }
 .primary { font-size: 1.05rem; font-weight: 700 }
 
 @keyframes surface {
   from { opacity: 0; translate: 0 1rem }
+}
+
+@media (44rem < width <= 76rem) {
+  .again { grid-auto-flow: column; justify-content: end }
 }
 
 @media (max-width: 60rem) {

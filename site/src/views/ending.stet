@@ -1,10 +1,11 @@
 // The result of a finished game, and a way to look back through it.
-import ../rules/game { Game, Side, turn_count }
+import ../rules/game { Game }
 import ../rules/mineral
 import ../rules/shell
 import ../rules/snail { Snail }
 import ../rules/tile { Heading }
 import ../session
+import ./chart { Chart }
 import ./look_back { Commentary, Scrubber }
 import ./turning_points { TurningPoints }
 
@@ -22,19 +23,7 @@ pub view Ending(on.new_game) {
   <TurningPoints/>
   <Scrubber/>
   <Commentary/>
-  <div class="history">
-    <svg
-      viewBox="0 0 {turn_count} {turn_count}"
-      preserveAspectRatio="none"
-      role="img"
-      aria-label="Each snail's warm turns, as the game went on"
-    >
-      <path class="cursor" d="M{F64(session.moves_shown) / 2.0} 0V{turn_count}"/>
-      for side in Side.all {
-        <polyline class={side.name} points={race_line(@last.snail(side))}/>
-      }
-    </svg>
-  </div>
+  <Chart last={@last}/>
   <div class="again">
     <button class="primary" disabled={session.is_handing_over} on.click={on.new_game()}>
       "Play another"
@@ -54,17 +43,6 @@ fn headline(last: Game) -> Text {
     some(:won(side)) => "{side.label} wins the vent"
     else => "The vent is shared"
   }
-}
-
-// The snail's score after each turn, with 0 at the bottom.
-fn race_line(snail: Snail) -> Text {
-  var points = "0,{turn_count}", warmth = 0
-  for i, tile in snail.trail {
-    if tile.is_beside_vent() { warmth += 1 }
-    points.add(" {i + 1},{turn_count - warmth}")
-  }
-
-  points
 }
 
 // A line to go under a finished shell.

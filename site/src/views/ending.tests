@@ -12,7 +12,7 @@ fn open_finished() -> BrowserTab { open_record(record_of(1, :forager, long_game)
 test "a whole game can be played by following suggestions" {
   set_time_limit(120s)
   tab = open_game()
-  for _ in 0..turn_count {
+  for _ in 0..game.turn_count {
     if not tab.is_disabled("Clear") { tab.click("Clear") }
     tab.click("Suggest")
     take_step(tab)

@@ -1,6 +1,17 @@
 .turning-points { display: grid; align-content: center; gap: 0.25rem }
 
 h3 { margin: 0 0 0.15rem; color: var(--metal); font: 700 0.85rem var(--font-sans); letter-spacing: 0 }
+/* This is the ring that marks one on the chart. */
+h3::before {
+  content: "";
+  display: inline-block;
+  width: 10px;
+  height: 10px;
+  margin-right: 0.35rem;
+  border: 2px solid;
+  border-radius: 50%;
+}
+
 ol, ul, li, p { margin: 0; padding: 0; list-style: none }
 
 /* Every list has the same height, so that nothing moves when the Ancient has finished. */
@@ -20,7 +31,7 @@ ol { display: grid; grid-template-columns: repeat(3, minmax(0, 1fr)); gap: 0.3re
   border: 1px solid color-mix(in srgb, var(--metal) 45%, transparent);
   border-radius: 0.55rem;
   background: rgb(0 0 0 / 25%);
-  font-size: 0.82rem;
+  font-size: 0.78rem;
   line-height: 1.2;
   text-align: center;
   cursor: pointer;

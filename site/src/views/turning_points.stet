@@ -59,8 +59,8 @@ view Alternative(tile: Tile, kind: Literal) {
   <li>
     <GemIcon mineral={meal}/>
     <span>
-      <b class={kind}>"{tile.name()}, {kind}: "</b>
-      "a {meal.movement()}, "
+      <b class={kind}>"{tile.name()} {kind}: "</b>
+      "{meal.movement()}, "
       if foresight.season_of(session.game.snail(session.game.mover()).shell.lip()) is some(season) {
         "for {musings.turns(season)}"
       } else {

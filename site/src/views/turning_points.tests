@@ -64,10 +64,8 @@ test "picking a turning point shows the position before it, both tiles and both 
       == tab.attribute(page.ground(name), "transform")
   }
 
-  expect tab.texts(css(".alternatives li")) == [
-    "E4, taken: a leap north-west, for turns 12–14",
-    "F3, better: a crawl east, for turns 12–14",
-  ]
+  expect tab.texts(css(".alternatives li"))
+    == ["E4 taken: leap north-west, for turns 12–14", "F3 better: crawl east, for turns 12–14"]
 
   tab.type("Drag to look back", "13")
   expect tab.count(css(".fork, .alternatives")) == 0
