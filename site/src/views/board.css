@@ -13,15 +13,20 @@
 .ring-3 .ground { fill: #0d1b25; stroke: #1a2e3b }
 
 .name {
-  fill: white;
-  opacity: 0.35;
-  font-size: 10px;
+  fill: #dce8f0;
+  stroke: #0a1118;
+  stroke-width: 4.5;
+  stroke-linejoin: round;
+  paint-order: stroke;
+  font-size: 17px;
+  font-weight: 600;
   text-anchor: middle;
+  pointer-events: none;
 }
 
 .deposit {
   pointer-events: none;
-  transform: translateY(2px) scale(0.95);
+  transform: translateY(5px) scale(0.95);
   transition: transform 400ms, opacity 200ms;
 }
 
@@ -29,7 +34,7 @@
 .ring-3 .deposit { opacity: 0.6 }
 .open { cursor: pointer }
 .open .deposit { opacity: 1 }
-.covered .deposit { transform: translateY(34px) scale(0.46); opacity: 1 }
+.covered .deposit { transform: translateY(36px) scale(0.46); opacity: 1 }
 .growth { animation: regrow 500ms ease-out }
 
 .legend {
@@ -47,8 +52,4 @@
 
 @keyframes regrow {
   from { rotate: -60deg; scale: 0.4 }
-}
-
-@media (max-width: 44rem) {
-  .name { font-size: 14px; opacity: 0.45 }
 }

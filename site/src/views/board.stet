@@ -22,6 +22,13 @@ pub view Board() {
     }
     <Route/>
     if review.turning_point is some(point) { <Fork point={point}/> }
+    // The names come last, so that no snail or arrow covers one.
+    for tile in all_tiles key tile {
+      at = geometry.name_spot(tile)
+      <g class="ring-{tile.steps_from_vent()}" aria-hidden="true">
+        <text class="name" data-name={tile.name()} x={at.x} y={at.y} dy="6">{tile.name()}</text>
+      </g>
+    }
   </svg>
 }
 
@@ -56,7 +63,6 @@ view Ground(tile: Tile) {
       transform="translate({geometry.center_of(tile).text()})"
     >
       <path class="ground" d={geometry.hexagon}/>
-      <text class="name" y="-29">{tile.name()}</text>
       <g class="deposit"><g class="growth" key={@mineral}><Gem mineral={@mineral}/></g></g>
     </g>
   </g>

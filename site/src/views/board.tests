@@ -47,3 +47,17 @@ test "a snail on the seafloor carries its own shell" {
     and tab.count(css(".snail.steel .segment")) == 8
   expect tab.count(css(".snail.brass .gain")) == 1 and tab.count(css(".snail.steel .gain")) == 0
 }
+
+test "a tangled route's numbers and the tiles' names can all be read" {
+  set_time_limit(120s)
+  tab = open_record(record_of(2870, :forager, ""))
+  tab.click("Suggest")
+  expect tab.texts(css(".step-number")) == ["1", "2", "3", "4", "5", "6", "7", "8"]
+  for (width, height) in [(1280, 720), (390, 820)] {
+    tab.resize(width, height)
+    wait(1s)
+    labels = tab.bounding_boxes(css(".step-number, .name"))
+    expect labels.size == 8 + 36 and labels.all(label => label.height >= 11.0)
+    for i, label in labels { expect not labels[..i].any(other => other.overlaps(label)) }
+  }
+}

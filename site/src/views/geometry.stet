@@ -2,7 +2,7 @@
 import math { tau }
 
 import ../rules/shell { whorl }
-import ../rules/tile { Heading, Tile }
+import ../rules/tile { Heading, Tile, all_tiles }
 
 pub data Point { x: F64, y: F64 }
 
@@ -14,6 +14,9 @@ pub fn center_of(tile: Tile) -> Point {
 }
 
 pub const hexagon = "M0-47 40.7-23.5V23.5L0 47-40.7 23.5V-23.5Z"
+
+// The middle of a tile's name.
+pub fn name_spot(tile: Tile) -> Point { Point { ..center_of(tile), y: center_of(tile).y - 31.0 } }
 
 // Clockwise from east, as SVG measures it.
 pub fn degrees(heading: Heading) -> Int { 60 * Int(heading) }
@@ -68,12 +71,55 @@ pub fn arc(from: Tile, to: Tile) -> Arc {
     }
   }
 
-  margin = 21.0 / (end.x - start.x).hypot(end.y - start.y)
-  (tail, tip) = (between(start, end, margin, 0.08), between(start, end, 1.0 - margin, 0.08))
+  // A crawl to the north-east or south-east goes straight, or it would bow into a tile's name.
+  length = (end.x - start.x).hypot(end.y - start.y)
+  bow = if from.r != to.r and end.x > start.x and length < 100.0 { 0.0 } else { 1.0 }
+  margin = 21.0 / length
+  (tail, tip) =
+    (between(start, end, margin, 0.08 * bow), between(start, end, 1.0 - margin, 0.08 * bow))
   Arc {
-    path: "M{tail.text()}Q{between(start, end, 0.5, 0.3).text()} {tip.text()}",
-    middle: between(start, end, 0.46, 0.19),
+    path: "M{tail.text()}Q{between(start, end, 0.5, 0.3 * bow).text()} {tip.text()}",
+    middle: between(start, end, 0.46, 0.19 * bow),
   }
+}
+
+pub const number_radius = 11.5
+
+// Where to put a number for each arrow: as near to its middle as is clear of the names, of the
+// middles of the minerals and of the numbers before it.
+pub fn number_spots(arcs: [Arc]) -> List<Point> {
+  var spots = List<Point>()
+  for arrow in arcs { spots.push(clear_spot_near(arrow.middle, spots)) }
+
+  spots
+}
+
+fn clear_spot_near(middle: Point, numbers: [Point]) -> Point {
+  for distance in 0..200 by 3 {
+    for sixteenths in 0..16 {
+      angle = tau * F64(sixteenths) / 16.0
+      spot = Point {
+        x: middle.x + F64(distance) * angle.cos(),
+        y: middle.y + F64(distance) * angle.sin(),
+      }
+
+      if is_clear(spot, numbers) { return spot }
+    }
+  }
+
+  panic("there's room for a whole plan's numbers")
+}
+
+fn is_clear(spot: Point, numbers: [Point]) -> Bool {
+  numbers.all(other => is_apart(spot, other, 26.0, 26.0))
+    and all_tiles.all(
+      tile => is_apart(spot, name_spot(tile), 26.0, 24.0)
+        and is_apart(spot, center_of(tile), 22.0, 22.0)
+    )
+}
+
+fn is_apart(a: Point, b: Point, across: F64, down: F64) -> Bool {
+  (a.x - b.x).abs() >= across or (a.y - b.y).abs() >= down
 }
 
 // The point that's `along` of the way from start to end, and `aside` of that distance to the left.

@@ -1,5 +1,5 @@
 .route { pointer-events: none }
-.leg { animation: appear 250ms }
+.leg, .step-number { animation: appear 250ms }
 .halo, .line { fill: none; stroke-linecap: round }
 .halo { stroke: #060c12; stroke-width: 7; opacity: 0.7 }
 .line { stroke: var(--route); stroke-width: 3; stroke-dasharray: 1 6 }
@@ -9,7 +9,7 @@ circle { fill: #0a1118; stroke: var(--route); stroke-width: 1.5 }
 
 text {
   fill: var(--route);
-  font-size: 11px;
+  font-size: 15px;
   font-weight: 700;
   text-anchor: middle;
 }

@@ -5,6 +5,9 @@ import ../session
 import ./geometry
 
 pub view Route() {
+  live spots =
+    geometry.number_spots(session.plan.steps.map(step => geometry.arc(step.from, step.to)))
+
   <g class="route">
     <marker id="arrowhead" viewBox="-5 -5 10 10" markerWidth="4" markerHeight="4" orient="auto">
       <path class="arrowhead" d="M-4-4 4 0-4 4Z"/>
@@ -12,6 +15,16 @@ pub view Route() {
     for i, step in session.plan.steps { <Leg step={step} is_next={i == 0}/> }
     for tile in session.targets key tile {
       if tile != session.plan.snail.tile or session.plan.steps.size != 1 { <Target tile={tile}/> }
+    }
+    for i, step in session.plan.steps {
+      <g
+        class="step-number"
+        class.next={i == 0}
+        aria-hidden="true"
+        transform="translate({@spots[i].text()})"
+      >
+        <circle r={geometry.number_radius}/><text dy="5">{step.turn}</text>
+      </g>
     }
   </g>
 }
@@ -27,9 +40,6 @@ view Leg(step: Step, is_next: Bool) {
   >
     <path class="halo" d={arc.path}/>
     <path class="line" d={arc.path} marker-end="url(#arrowhead)"/>
-    <g transform="translate({arc.middle.text()})">
-      <circle r="9.5"/><text dy="4">{step.turn}</text>
-    </g>
   </g>
 }
 

@@ -1,7 +1,7 @@
 .snail { pointer-events: none; transition: transform 600ms ease-in-out }
 .imagined { opacity: 0.45; transition-duration: 250ms }
-.figure { scale: 1.08; transition: scale 300ms }
-.faces-west { scale: -1.08 1.08 }
+.figure { translate: 0 7px; scale: 0.98; transition: scale 300ms }
+.faces-west { scale: -0.98 0.98 }
 .shadow { fill: black; opacity: 0.45 }
 
 .feelers {
