@@ -55,7 +55,7 @@ test "planning grows a ghost of the shell, but doesn't move or score" {
   expect tab.count(css(".brass .segment.planned")) == 2
   expect tab.count(css(".brass .pips .planned.warm")) == 1
   expect tab.count(css(".brass .pips .taken")) == 0
-  expect label(tab, "[data-tile=D2]") == "D2: crawl east"
+  expect label(tab, "[data-tile=D2]") == "D2: crawl east, after the plan"
   expect scores(tab) == ["0", "0"]
 
   tab.click("Back")

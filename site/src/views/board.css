@@ -12,6 +12,8 @@
 .ring-2 .ground { fill: #15252f; stroke: #263d4a }
 .ring-3 .ground { fill: #0d1b25; stroke: #1a2e3b }
 
+.regrown .ground { stroke: var(--route); stroke-width: 2.5; stroke-dasharray: 7 6 }
+
 .name {
   fill: #dce8f0;
   stroke: #0a1118;
@@ -45,6 +47,8 @@
   font-size: 0.82rem;
   line-height: 1.35rem;
 }
+
+.legend p { margin: 0; color: var(--route); text-align: center }
 
 @media (max-width: 76rem) {
   :global(.finished) .legend { min-height: 2lh }

@@ -35,7 +35,11 @@ pub view Board() {
 // Says what the marks on the seafloor mean. It keeps its room when there are none.
 pub view Legend() {
   <div class="legend" aria-live="polite">
-    if review.turning_point is some(point) { <Alternatives point={point}/> }
+    if review.turning_point is some(point) {
+      <Alternatives point={point}/>
+    } else if not session.plan.steps.is_empty() {
+      <p>"A dashed tile shows what will have regrown after the plan."</p>
+    }
   </div>
 }
 
@@ -43,6 +47,7 @@ pub view Legend() {
 // The page's buttons do the same for someone who's using the keyboard.
 view Ground(tile: Tile) {
   live mineral = session.plan.floor.at(tile)
+  live is_grazed = session.plan.route().has(tile)
   live has_ghost = not session.plan.steps.is_empty() and tile == session.plan.snail.tile
   live is_only_step = @has_ghost and session.plan.steps.size == 1
   live has_snail = tile == session.game.brass.tile or tile == session.game.steel.tile
@@ -56,10 +61,11 @@ view Ground(tile: Tile) {
     <g
       class="tile ring-{tile.steps_from_vent()}"
       class.covered={@has_snail or @has_ghost}
+      class.regrown={@is_grazed}
       class.open={@is_only_step or session.targets.has(tile)}
       data-tile={tile.name()}
       role="img"
-      aria-label="{tile.name()}: {@mineral.movement()}"
+      aria-label="{tile.name()}: {@mineral.movement()}{if @is_grazed { ", after the plan" } else { "" }}"
       transform="translate({geometry.center_of(tile).text()})"
     >
       <path class="ground" d={geometry.hexagon}/>

@@ -61,3 +61,20 @@ test "a tangled route's numbers and the tiles' names can all be read" {
     for i, label in labels { expect not labels[..i].any(other => other.overlaps(label)) }
   }
 }
+
+test "the tiles that a plan grazes are said to show what will have regrown" {
+  note = "A dashed tile shows what will have regrown after the plan."
+  tab = open_record(record_of(2870, :forager, ""))
+  expect tab.name_of(ground("D2")) == "D2: crawl north-west" and not tab.is_visible(note)
+  tab.click("Suggest")
+  expect tab.name_of(css("[data-turn='1'] .result .gem-icon")) == "crawl north-west"
+  expect tab.name_of(ground("D2")) == "D2: crawl north-east, after the plan"
+    and tab.is_visible(note)
+  expect tab.count(css(".regrown")) == 5
+  for name in ["D2", "E2", "E3", "D3", "C3"] {
+    expect tab.count(css(".regrown[data-tile={name}]")) == 1
+  }
+
+  tab.click("Clear")
+  expect tab.count(css(".regrown")) == 0 and not tab.is_visible(note)
+}
