@@ -3,7 +3,7 @@
   display: flex;
   flex-direction: column;
   gap: 0.6rem;
-  min-height: max(100dvh, 43rem);
+  min-height: max(100dvh, 36rem);
   padding: 0.6rem 1.1rem 1rem;
   background: radial-gradient(ellipse at 50% 42%, #10293a, #07141f 55%, #03090f);
 }

@@ -80,3 +80,19 @@ test "whatever was refused while Steel thought, the advice after its reply is fo
   wait(1s)
   expect advice(tab) == advice(open_tab("/"))
 }
+
+test "in a short window, a blocked snail's minerals and every control are in view" {
+  set_time_limit(120s)
+  record = record_of(4, :forager, "D2 D6 D3 C5 E3 B4 F3 C5 E4 D5")
+  tab = open_record(record)
+  tab.resize(1280, 620)
+  minerals = tab.bounding_boxes(css(".brass .choice"))
+  rest = tab.bounding_box("Blocked: rest here")
+  expect minerals.size == 3 and not minerals.any(box => box.overlaps(rest))
+
+  controls = [css(".timeline"), "Back", "Clear", "Suggest"].map(name => tab.bounding_box(name))
+  for box in minerals + controls + [rest] { expect box.y >= 0.0 and box.y + box.height <= 620.0 }
+
+  tab.click("Suggest")
+  expect tab.bounding_box(css(".page")).height <= 620.0
+}

@@ -54,6 +54,11 @@
   :global(.finished) .legend { min-height: 2lh }
 }
 
+/* The look back leaves the seafloor less room. */
+@media (width > 60rem) and (max-height: 43rem) {
+  :global(.finished) .name { font-size: 20px }
+}
+
 @keyframes regrow {
   from { rotate: -60deg; scale: 0.4 }
 }

@@ -1,5 +1,4 @@
 .choices {
-  position: relative;
   display: grid;
   grid-template-columns: repeat(3, 1fr);
   gap: 0.4rem;
@@ -24,7 +23,7 @@
 .choice:enabled { border-color: var(--route); cursor: pointer }
 .choice:enabled:hover { background: color-mix(in srgb, var(--ore) 28%, transparent) }
 .blocked { background: none; color: var(--muted-foreground) }
-.blocked :global(.gem-icon) { opacity: 0.35 }
+.blocked :global(.gem-icon) { opacity: 0.65 }
 
 span {
   display: flex;
@@ -34,7 +33,7 @@ span {
 }
 
 .warm { color: var(--warm); font-weight: 600 }
-.rest { position: absolute; inset: 0.3rem 0.4rem auto; min-height: 2.25rem }
+.rest { grid-column: 1 / -1 }
 
 .caption {
   margin: -0.2rem 0 -0.25rem;
@@ -45,9 +44,16 @@ span {
 
 .imagined { color: var(--route) }
 
+/* In a short window, the shell needs the room more. */
+@media (width > 60rem) and (max-height: 43rem) {
+  .choices { gap: 0.25rem 0.4rem; --gem-size: 1.7rem }
+  .choice { padding-block: 0.1rem }
+  .rest { min-height: 1.9rem }
+}
+
 @media (max-width: 60rem) {
   .choices { grid-template-columns: 1fr; --gem-size: 2rem }
   .choice { flex-direction: row; gap: 0.3rem; padding: 0.2rem 0.4rem }
   .caption { min-height: 2lh; align-content: end; line-height: 1.2 }
-  .rest { position: static; padding-inline: 0.2rem }
+  .rest { padding-inline: 0.2rem }
 }

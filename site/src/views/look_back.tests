@@ -74,3 +74,17 @@ test "the buttons step one move at a time, and stop at each end" {
   tab.click("Next move")
   expect tab.value("Drag to look back") == "1"
 }
+
+test "in a short window the look back is all in view, and its buttons stay where they are" {
+  set_time_limit(120s)
+  tab = page.open_judged(
+    each(record_of(1, :forager, long_game), record_of(13, none, friendly_game))
+  )
+  tab.resize(1280, 620)
+  button = tab.bounding_box("Next move")
+  for count in [39, 13, 12, 11, 1, 0] {
+    tab.type("Drag to look back", "{count}")
+    expect tab.bounding_box("Next move") == button
+      and tab.bounding_box(css(".page")).height <= 620.0
+  }
+}

@@ -61,8 +61,12 @@ small {
 .pips .planned { box-shadow: inset 0 0 0 1px #6d8ba2 }
 .pips .planned.warm { box-shadow: inset 0 0 0 1.5px var(--warm) }
 
-.whorls { flex: 1 1 0; min-height: 11rem; position: relative }
+.whorls { flex: 1 1 0; min-height: 6rem; position: relative }
 .whorls :global(svg) { position: absolute; inset: 0 }
+
+@media (width > 60rem) and (max-height: 43rem) {
+  .panel { gap: 0.3rem; padding-block: 0.5rem }
+}
 
 /* On a small screen the shell sits beside its buttons, so that it fits under the seafloor. */
 @media (max-width: 60rem) {
