@@ -12,7 +12,7 @@
 .ring-2 .ground { fill: #15252f; stroke: #263d4a }
 .ring-3 .ground { fill: #0d1b25; stroke: #1a2e3b }
 
-.regrown .ground { stroke: var(--route); stroke-width: 2.5; stroke-dasharray: 7 6 }
+.regrown .ground { stroke: #6fd3c4; stroke-width: 2; stroke-dasharray: 10 6 }
 
 .name {
   fill: #dce8f0;
@@ -48,7 +48,7 @@
   line-height: 1.35rem;
 }
 
-.legend p { margin: 0; color: var(--route); text-align: center }
+.legend p { margin: 0; color: #6fd3c4; text-align: center }
 
 @media (max-width: 76rem) {
   :global(.finished) .legend { min-height: 2lh }

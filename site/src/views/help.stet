@@ -48,6 +48,10 @@ pub view Help(on.close) {
           "step at a time, since your rival may spoil it. A shell never forgets, so there's no "
           "undo."
         </li>
+        <li>
+          <b>"Look back. "</b>
+          "A finished game shows its turning points, and you can try again from any of your turns."
+        </li>
       </ol>
     </div>
     <details>
