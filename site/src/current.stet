@@ -44,12 +44,16 @@ pub fn reply() -> Bool {
 
 // Begins a try after this many moves, or returns false if it's refused.
 pub fn begin_try(count: Size) -> Bool {
+  claim Contest.begin_try called
+
   shown = copy @contest
   @saved.change((edit last) => shown.begin_try(count, edit last))
 }
 
 // Goes back to the first game, or returns false if that's refused.
 pub fn leave_try() -> Bool {
+  claim Contest.leave_try called
+
   shown = copy @contest
   @saved.change((edit last) => shown.leave_try(edit last))
 }

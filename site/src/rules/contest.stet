@@ -92,6 +92,11 @@ pub fn Contest.save_over(self, edit saved: Record?) -> Bool {
     saved is some(now) and now.seed == last.seed and last.moves.is_prefix_of(now.moves)
   }
 
+  // Nor does a move change or drop the first game that's saved with a try.
+  claim if old saved is some(last) and is_legal(last) {
+    saved is some(now) and now.first_game == last.first_game
+  }
+
   if saved is some(last) and Contest.resumed(last) is not none {
     newest = @record.moves.last() else return false
     if @record != Record { ..last, moves: last.moves + [newest] } { return false }
@@ -103,12 +108,38 @@ pub fn Contest.save_over(self, edit saved: Record?) -> Bool {
 
 // Whether a try can begin after this many moves, which is wherever a person was to move.
 pub fn Contest.offers_try(self, count: Size) -> Bool {
+  claim result
+    == (@record.moves.size == 40 and count < 40 and (@record.skill is none or count % 2 == 0))
+
   @game.is_over() and count < 2 * turn_count and @record.is_person(side_of(count))
 }
 
 // Writes a try over this game. Returns false if none is offered there, or another game is saved.
 pub fn Contest.begin_try(self, count: Size, edit saved: Record?) -> Bool {
+  claim result == (@offers_try(count) and old saved == @record)
+  claim result or saved == old saved
+
+  // What's saved opens exactly as the game stood, with the same opponent, and a person to move.
+  claim if result {
+    saved is some(now)
+      and now.seed == @record.seed
+      and now.skill == @record.skill
+      and now.moves == @record.moves[..count]
+      and Contest.resumed(now) is some(tried)
+      and identical(some(tried.game), replay(Game(@record.seed), @record.moves[..count]))
+      and not tried.is_computers_turn()
+  }
+
+  // It's a try, and the first game is the same one as before.
+  claim if result {
+    saved is some(now) and now.first() == (@record.first() else @record)
+  }
+
+  // However stale this game is, no unfinished game is written over.
+  claim if old saved is some(last) and last.moves.size < 40 { saved == last }
+
   if saved != @record or not @offers_try(count) { return false }
+  proof record.only_grows(Game(@record.seed), @record.moves, count)
   saved = Record {
     ..@record,
     moves: @record.moves[..count],
@@ -120,6 +151,14 @@ pub fn Contest.begin_try(self, count: Size, edit saved: Record?) -> Bool {
 
 // Writes the first game over this try. Returns false if it isn't a try, or another game is saved.
 pub fn Contest.leave_try(self, edit saved: Record?) -> Bool {
+  claim result == (@record.first_game is not none and old saved == @record)
+  claim saved == if result { @record.first() } else { old saved }
+
+  // What's saved opens as a finished game.
+  claim if result {
+    saved is some(now) and Contest.resumed(now) is some(first) and first.game.is_over()
+  }
+
   if saved != @record { return false }
   saved = @record.first() else return false
   true

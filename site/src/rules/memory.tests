@@ -1,5 +1,5 @@
 import ../page { friendly_game, long_game, record_of }
-import ./game { Seed, Side }
+import ./game { Side }
 import ./helpers { finished_record }
 import ./mineral { Mineral }
 

@@ -109,6 +109,12 @@ pub fn weigh(game: Game, skill: Skill) -> List<Appraisal> {
   game.moves().map(tile => appraise(game, tile, skill)).sorted_by(appraisal => -appraisal.merit)
 }
 
+// The Ancient's choice is worth as much as the position is.
+pub proof fn the_ancient_makes_the_most_of_it(game: Game) {
+  require not game.is_over()
+  claim true_merit(game, weigh(game, :ancient)[0].tile, :ancient) == forecast(game, 8)
+}
+
 // No shell, however rich, can make up for a lost game.
 pub proof fn only_the_score_counts_at_the_end(game: Game, side: Side) {
   require game.is_over()

@@ -22,7 +22,17 @@ pub proof fn reads_back(record: Record) {
 }
 
 // The record of a try's first game, or none if this isn't a try.
-pub fn Record.first(self) -> Record? { Record { ..self, moves: try @first_game, first_game: none } }
+pub fn Record.first(self) -> Record? {
+  claim (result is none) == (@first_game is none)
+  claim if result is some(first) {
+    first.seed == @seed
+      and first.skill == @skill
+      and first.moves == @first_game
+      and first.first_game is none
+  }
+
+  Record { ..self, moves: try @first_game, first_game: none }
+}
 
 // Whether a person plays this side.
 pub fn Record.is_person(self, side: Side) -> Bool { side == :brass or @skill is none }
@@ -33,6 +43,12 @@ pub fn side_of(moves_before: Size) -> Side {
 }
 
 pub fn turn_of(moves_before: Size) -> Int { moves_before / 2 + 1 }
+
+pub proof fn moves_are_numbered(game: Game, moves_before: Size) {
+  require game.moves_made() == moves_before
+  claim side_of(moves_before) == game.mover()
+  claim turn_of(moves_before) == game.snail(game.mover()).trail.size + 1
+}
 
 // The game after these moves, or none if any of them is illegal.
 pub spec fn replay(start: Game, moves: [Tile]) -> Game? {
@@ -72,4 +88,15 @@ pub fn Record.reasoning_after(self, count: Size) -> List<Appraisal> {
   skill = @skill else return []
   if count < 2 { return [] }
   opponent.weigh(@game_after(count - count % 2 - 1), skill)
+}
+
+// Every start of a legal game is legal, and each shell has only grown at its lip since then.
+pub proof fn only_grows(start: Game, moves: [Tile], count: Size) {
+  require count <= moves.size and replay(start, moves) is not none
+  claim replay(start, moves[..count]) is some(before)
+    and replay(start, moves) is some(after)
+    and before.brass.shell.segments.is_prefix_of(after.brass.shell.segments)
+    and before.steel.shell.segments.is_prefix_of(after.steel.shell.segments)
+
+  if count < moves.size { only_grows(start, moves[..moves.size - 1], count) }
 }
