@@ -1,5 +1,6 @@
 // Page tests of trying again from a turn of a finished game.
 import json
+import random
 import test_tabs { BrowserTab, css, open_tab, role, wait }
 
 import ./page {
@@ -221,4 +222,34 @@ test "a double click begins a try, and plans nothing" {
 
   expect saved_game(tab) == try_after(12) and tab.count(css(".leg")) == 0
   expect tab.bounding_box(css(".board")).y >= 0.0 and not tab.overflows_horizontally(css("html"))
+}
+
+test "whatever two tabs do with tries, they show one game, and the first game never changes" {
+  set_time_limit(240s)
+  var rng = random.new(1), finished_tries = 0, returns = 0
+  tabs = [open_record(first_game()), open_tab("/")]
+  for _ in 0..24 {
+    tab = tabs[rng.below(2)]
+    before = saved_game(tab) else panic("a game is saved")
+    if before.first_game is not none and rng.below(4) == 0 {
+      tab.click(back)
+      if before.moves.size < 40 { tab.click("Drop the try") }
+      returns += 1
+    } else if before.moves.size == 40 {
+      try_from(tab, 36 + 2 * rng.below(2))
+      if before.first_game is not none { finished_tries += 1 }
+    } else {
+      for key in ["s", "g"] { tab.press(key) }
+    }
+
+    wait(1s)
+    now = saved_game(tab) else panic("a game is saved")
+    expect (now.first() else now) == first_game()
+    for shown in tabs {
+      expect shown.is_visible("A try") == (now.first_game is not none)
+      expect shown.count(css(".pips .taken")) == now.moves.size
+    }
+  }
+
+  expect finished_tries > 0 and returns > 0
 }

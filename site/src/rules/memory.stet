@@ -81,5 +81,6 @@ pub proof fn is_that_turns_meal(seed: Seed, moves: [Tile], moves_before: Size) {
     and replay(Game(seed), moves) is some(now)
     and now.snail(then.mover()).shell.segments[index] == then.floor.at(moves[moves_before])
 
+  // The meal joined the lip on that move, and no later move has changed it.
   record.only_grows(Game(seed), moves, moves_before + 1)
 }
