@@ -37,6 +37,7 @@ A plan treats the rival as an obstacle only until the rival next moves. After ea
 - **Back to the first game** drops the try, and asks first if it's unfinished. The question is withdrawn if another tab changes the game meanwhile.
 - A new game or Retry drops both.
 - A tab that hasn't heard of a newer save can't begin or leave a try. It shows the saved game instead.
+- A version of the page from before tries reads a try as a plain game, and drops the first game if it saves a move.
 
 ## The opponent
 
@@ -59,8 +60,22 @@ These hold for every position. The claims are in site/src/rules, apart from a fe
 
 - It's always the game that its record's moves lead to, and each of those is legal. No method that changes it, even one that's added later, can do more than add one legal move at the end.
 - Against the computer, a person can't move for Steel, and the computer moves for nobody else. Its move is the first choice of the skill in the record.
-- A record reads back from its saved text, and resumes as the same game. One with an illegal move is refused.
-- **Saving a move never loses a saved turn.** A game is written over a legal save just when it's that game with one more move. The page has two functions that save a game, and one asks this rule while the other starts a new game. *The proof stops there.* That the first keeps the rule's answer, when the second is called, and that the page shows what's saved, are only tested.
+- A record reads back from its saved text, and resumes as the same game. One with an illegal move is refused, and so is a try whose first game is illegal or unfinished.
+- **Saving a move never loses a saved turn.** A game is written over a legal save just when it's that game with one more move. The page has four functions that save a game. One asks this rule, two ask the rules for tries, and the last starts a new game. *The proof stops there.* That the first three keep the rule's answer, when each is called, and that the page shows what's saved, are only tested.
+
+**A try**
+
+- **It begins exactly as the game stood,** with the same seafloor, opponent and moves so far. It's offered just where a person was to move in a finished game. Its shells only grow at the lip, as in any game.
+- **It never changes the first game.** Beginning a try, beginning another from it and saving a move all keep the same first game, and leaving gives that game back, finished.
+- Beginning or leaving is accepted only if the saved game is exactly the one that the tab has, and otherwise changes nothing. Beginning never writes over an unfinished game.
+
+**Looking back**
+
+- **A turning point's better move was legal, and its cost is right.** It's the Ancient's own choice, it isn't the move that was made, and the cost is the difference in their merits.
+- **No costlier move by that person is left out.** They're in the order that's given above, and a move that cost 0.5 or more is missing only if three come before it. None is found for the computer, or in an unfinished game.
+- **A segment is found to give a move just when it was marked on that turn and led to that tile.** Every move has one, and a rest has none. The segment that's named for a turn holds what was grazed on that turn.
+- A meal is found to be used on just the turns whose moves it gave, and too late just when it was grazed after turn 15.
+- Asking these about the move that's on show, and putting the answers into words, are only tested.
 
 **The opponent**
 
@@ -86,8 +101,11 @@ These proofs take Stet's own libraries as given, and say nothing of how long any
 - The names of the tiles and the movements.
 - That the page saves every move and plan, that every tab follows it, and that a damaged or illegal save gives a new game.
 - That the page hands the rules the rival, the seafloor and the tile that were picked, asks the computer for its reply, and cuts a plan after each move.
-- That a held key acts once, and that for half a second after a move, Go and the buttons that replace it do nothing.
-- Everything that the page shows. Page tests play it by pointer and by keys, and read back the scores, the shells, the timeline, the opponent's figures and the result. They read each gem's movement off its drawing, on the tiles and in the shells. No test listens to the sound.
+- That a cost is a whole number of tenths, so that one decimal shows it exactly.
+- That a try starts with no plans, that leaving an unfinished one asks first, and that a new game or Retry drops both games.
+- That a route's numbers are clear of each other and of the tiles' names, and that the page fits 1280 by 620.
+- That a held key acts once, and that for half a second after a move, Go and the buttons that could erase the game do nothing. For as long after a try is begun or left, the game ignores the pointer.
+- Everything that the page shows. Page tests play it by pointer and by keys, and read back the scores, the shells, the timeline, the opponent's figures, the result, the chart, the turning points and each move's explanation. They read each gem's movement off its drawing, on the tiles and in the shells. No test listens to the sound.
 
 ## What's checked as it runs
 
@@ -98,11 +116,12 @@ These proofs take Stet's own libraries as given, and say nothing of how long any
 
 | In site/src | What it has |
 |-|-|
-| rules/ | The game, plans and the opponent, as plain values with their claims |
+| rules/ | The game, plans, the opponent, turning points (hindsight) and what gave each move (memory), as plain values with their claims |
 | current.stet | The game in progress, and saving |
 | routes.stet | Each side's planned route, and saving it |
-| session.stet | Planning, the computer's pause and looking back |
+| session.stet | Planning, the computer's pause, looking back and tries |
+| review.stet | A finished game's turning points, which a worker finds, and the move that's explained |
 | keys.stet, sound.stet | The keyboard, and the notes that minerals ring |
 | views/ | The drawings and controls, each with its style sheet |
 
-The page uses Stet's look, icons, dialog, shortcuts and tooltips. It leaves out extra/undo, because a move can't be taken back, and toasts, because its notices belong in the line above the seafloor. It leaves out extra/data_table too, since the timeline is a row of buttons, with nothing to sort or filter.
+The page uses Stet's look, icons, dialog, shortcuts and tooltips. It leaves out extra/undo, because a move can't be taken back, and toasts, because its notices belong in the line above the seafloor. It leaves out extra/data_table too, since the timeline and the turning points are rows of buttons, with nothing to sort or filter. Stet has no part for charts here, so the closing one is drawn by hand.
