@@ -43,6 +43,14 @@ A plan treats the rival as an obstacle only until the rival next moves. After ea
 
 It judges a shell by the best path that its segments allow, as if the rival weren't there. A mineral counts only on the turns when it will be marked, from wherever the snail can be by then, and each turn of waiting takes off a tenth of a warm turn. The Hatchling judges the position after its own move, the Forager after your reply, and the Ancient after four turns each. The first two also misjudge each move on purpose, the Hatchling by up to 2.2 warm turns and the Forager by up to 0.3. A first visit meets the Hatchling. The figures under Steel's shell are what each meal alone would add. Its choice also counts the tile, and your shell.
 
+**Changing its skill.** In an unfinished game against the computer, the skill's name in Steel's panel opens a list of all three. A pick is saved at once, without asking, and every tab shows it. It makes no move, and leaves the position, the scores and the plan alone.
+
+- Each of Steel's moves is the choice of the skill that's on show when it moves. If it's thinking when the skill changes, it starts its pause again.
+- A game's opponent is the skill that was picked last. That's the one that the ending and the whole look back name, that Retry and a try use, and that New game opens with.
+- The figures for a move that Steel has already made keep their values, and the meal that it took comes first.
+- A pick in a try is for that try. The first game keeps its own opponent, since a try never changes it.
+- A tab that hasn't heard of a newer save can't change the skill. It shows the saved game instead.
+
 ## What's proved
 
 These hold for every position. The claims are in site/src/rules, apart from a few in app.stet and current.stet.
