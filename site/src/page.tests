@@ -20,6 +20,9 @@ pub const friendly_game = "D2 D6 D3 D5 C3 E4 C4 E3 D5 D3 D6 E3 D7 F2 D5 G1 C4 G1
 pub const better_game = "D2 D6 D3 D5 D2 E5 C2 F4 D3 E4 E3 E5 F3 D5 E4 C4 E5 D5 F5 D3 "
   + "D5 C3 E5 D3 C4 C3 C5 D3 C3 E2 C4 D3 D5 C3 C4 C2 D5 C3 D6 D3"
 
+// Five turns each on seafloor 2, against the Hatchling. Each skill has its own reply to D3 here.
+pub const easy_opening = "D2 D6 D3 D5 C3 E4 B3 E3 C3 F2"
+
 pub fn open_game() -> BrowserTab { open_record(Record { seed: 1, skill: :forager }) }
 
 // `moves` has the names of tiles, with spaces between them.

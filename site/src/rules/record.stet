@@ -83,11 +83,29 @@ pub fn Record.game_after(self, count: Size) -> Game {
   @replayed(count) else panic("a record has only legal moves")
 }
 
-// How the computer weighed its last turn among the first `count` moves, with its choice first.
+// The meals that the computer weighed on its last turn among the first `count` moves. The one that
+// it took comes first, though the skill that it has now might have taken another.
 pub fn Record.reasoning_after(self, count: Size) -> List<Appraisal> {
+  require count <= @moves.size
+  spec latest = count / 2 * 2 - 1
+
+  // It lists each move that there was, with figures that don't depend on the skill.
+  claim if @skill is not none and count >= 2 {
+    replay(Game(@seed), @moves[..latest]) is some(before)
+      and (every tile in before.moves() { any weighed in result { weighed.tile == tile } })
+      and (every weighed in result {
+        before.moves().has(weighed.tile) and opponent.describes_its_meal(weighed, before)
+      })
+      and (if before.moves().has(@moves[latest]) { result[0].tile == @moves[latest] })
+  } else {
+    result.is_empty()
+  }
+
   skill = @skill else return []
   if count < 2 { return [] }
-  opponent.weigh(@game_after(count - count % 2 - 1), skill)
+  moves_before = count - count % 2 - 1
+  taken = @moves[moves_before]
+  opponent.weigh(@game_after(moves_before), skill).sorted_by(weighed => weighed.tile != taken)
 }
 
 // Every start of a legal game is legal, and each shell has only grown at its lip since then.

@@ -1,8 +1,9 @@
 import test_tabs { css }
 
 import ../page {
-  ground, label, long_game, open_game, open_record, plan_route, record_of, take_step,
+  easy_opening, ground, label, long_game, open_game, open_record, plan_route, record_of, take_step,
 }
+import ../rules/opponent { Skill }
 
 with test_tabs
 
@@ -49,4 +50,10 @@ test "when looking back, the chosen meal is always that of Steel's latest move" 
 
   tab.type("Drag to look back", "1")
   expect tab.count(css(".reasoning .chosen")) == 0
+}
+
+test "the meal that Steel took comes first, even at a skill that would have taken another" {
+  // The Ancient would have gone to E2.
+  tab = open_record(record_of(2, Skill.all[each(0..3)], easy_opening))
+  expect tab.texts(css(".reasoning li")) == ["Chosen: F2 +0.5", "E2 +0.0"]
 }
