@@ -25,14 +25,16 @@ pub fn Contest.new(seed: Seed, skill: Skill?) -> Contest {
   Contest { record: Record { seed, skill }, game: Game(seed) }
 }
 
-// A saved record may have been edited, so it's none if any move is illegal, or if it's a try whose
-// first game isn't finished.
+// A saved record may have been edited, so it's none if any move is illegal, if it's a try whose
+// first game isn't finished, or if it has a first game's skill without the game.
 pub fn Contest.resumed(record: Record) -> Contest? {
   claim (result is none) == not is_legal(record)
   claim if result is some(contest) { contest.record == record }
 
   if record.first() is some(first) {
     if not (try first.replayed(first.moves.size)).is_over() { return none }
+  } else if record.first_skill is not none {
+    return none
   }
 
   Contest { record, game: try record.replayed(record.moves.size) }
@@ -65,7 +67,7 @@ pub fn Contest.reply(edit self) -> Bool {
   claim result == (old self).is_computers_turn()
   claim result or identical(self, old self)
 
-  // The move is the first choice of the skill that this game was started with.
+  // The move is the first choice of the skill that this game has now.
   claim if result and @record.skill is some(skill) {
     has_gone_on(old self, opponent.weigh(old @game, skill)[0].tile, self)
   }
@@ -94,8 +96,11 @@ pub fn Contest.save_over(self, edit saved: Record?) -> Bool {
 
   // Nor does a move change or drop the first game that's saved with a try.
   claim if old saved is some(last) and is_legal(last) {
-    saved is some(now) and now.first_game == last.first_game
+    saved is some(now) and now.first_game == last.first_game and now.first() == last.first()
   }
+
+  // A move that was made at one skill isn't saved once another has been picked.
+  claim if old saved is some(last) and is_legal(last) and last.skill != @record.skill { not result }
 
   if saved is some(last) and Contest.resumed(last) is not none {
     newest = @record.moves.last() else return false
@@ -103,6 +108,39 @@ pub fn Contest.save_over(self, edit saved: Record?) -> Bool {
   }
 
   saved = @record
+  true
+}
+
+pub fn Contest.offers_skills(self) -> Bool {
+  claim result == (@record.skill is not none and @record.moves.size < 40)
+
+  @record.skill is not none and not @game.is_over()
+}
+
+// Writes this game with the skill that was picked. Returns false if it offers no choice, or another
+// game is saved.
+pub fn Contest.change_skill(self, skill: Skill, edit saved: Record?) -> Bool {
+  claim result == (@offers_skills() and old saved == @record)
+  claim result or saved == old saved
+
+  // What's saved opens in exactly this position, against that skill.
+  claim if result {
+    saved is some(now)
+      and now.skill == skill
+      and Contest.resumed(now) is some(changed)
+      and identical(changed.game, @game)
+  }
+
+  // However stale this game is, no move is made or lost, and a try's first game stays as it was.
+  claim if old saved is some(last) {
+    saved is some(now)
+      and now.seed == last.seed
+      and now.moves == last.moves
+      and now.first() == last.first()
+  }
+
+  if saved != @record or not @offers_skills() { return false }
+  saved = Record { ..@record, skill, first_skill: @record.first()?.skill }
   true
 }
 
@@ -168,9 +206,9 @@ spec fn is_legal(record: Record) -> Bool {
   replay(Game(record.seed), record.moves) is not none and keeps_a_whole_game(record)
 }
 
-// A try's first game is legal too, and is finished.
+// A try's first game is legal too, and is finished. Any other game keeps no part of one.
 pub spec fn keeps_a_whole_game(record: Record) -> Bool {
-  moves = record.first_game else return true
+  moves = record.first_game else return record.first_skill is none
   replay(Game(record.seed), moves) is some(end) and end.is_over()
 }
 

@@ -1,4 +1,4 @@
-import ../page { better_game, long_game, record_of }
+import ../page { better_game, easy_opening, long_game, record_of }
 import ./helpers { at, finished_record }
 
 test "against the computer, neither player can take the other's turn" {
@@ -83,4 +83,40 @@ test "a try is refused if its first game is unfinished or illegal" {
   for first_game in [moves[..0], moves[..39], moves.reversed()[..]] {
     expect Contest.resumed(Record { seed: 1, skill: none, first_game: first_game }) is none
   }
+}
+
+test "the skill that was picked last makes the reply" (earlier: List<Skill>) {
+  for (skill, answer) in [(Skill.hatchling, "G1"), (:forager, "E3"), (:ancient, "F1")] {
+    var saved: Record? = record_of(2, :hatchling, "{easy_opening} D3")
+    for picked in earlier + [skill] { expect resume(saved).change_skill(picked, edit saved) }
+
+    var contest = resume(saved)
+    expect contest.reply() and contest.save_over(edit saved)
+    expect saved == record_of(2, skill, "{easy_opening} D3 {answer}")
+  }
+}
+
+test "no skill can be picked in a finished game, or between two people" {
+  record = each(record_of(1, :forager, long_game), record_of(2, none, easy_opening))
+  var saved: Record? = copy record
+  expect not resume(record).change_skill(:ancient, edit saved) and saved == record
+}
+
+test "a try's first game keeps its own skill" (picks: [Skill; 4]) {
+  first = record_of(1, :forager, long_game)
+  var saved: Record? = copy first
+  for pair in picks.chunks(2) {
+    expect resume(saved).begin_try(38, edit saved)
+    for skill in pair { expect resume(saved).change_skill(skill, edit saved) }
+
+    var tried = resume(saved)
+    expect tried.play(first.moves[38]) and tried.save_over(edit saved)
+    expect tried.reply() and tried.save_over(edit saved) and saved?.skill == pair[1]
+  }
+
+  expect resume(saved).leave_try(edit saved) and saved == first
+}
+
+test "a first game's skill is refused without the game" {
+  expect Contest.resumed(Record { seed: 1, skill: :forager, first_skill: :ancient }) is none
 }

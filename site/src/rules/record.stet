@@ -5,13 +5,16 @@ import ./game { Game, Seed, Side }
 import ./opponent { Appraisal, Skill }
 import ./tile { Tile }
 
-// `skill` is that of the computer, which plays Steel. It's none when two people play. In a try,
-// `first_game` has the moves of the first game, so that the two are always saved together.
+// `skill` is the one that the computer, which plays Steel, has now. It's none when two people play.
+// In a try, `first_game` has the moves of the first game, so that the two are always saved
+// together. They share a skill until one is picked in the try, and then `first_skill` has the first
+// game's.
 pub data Record {
   seed: Seed,
   skill: Skill?,
   moves: List<Tile> = [],
   first_game: List<Tile>? = none,
+  first_skill: Skill? = none,
 }
 
 Record is Json
@@ -26,12 +29,14 @@ pub fn Record.first(self) -> Record? {
   claim (result is none) == (@first_game is none)
   claim if result is some(first) {
     first.seed == @seed
-      and first.skill == @skill
+      and first.skill == (if @first_skill is none { @skill } else { @first_skill })
       and first.moves == @first_game
       and first.first_game is none
+      and first.first_skill is none
   }
 
-  Record { ..self, moves: try @first_game, first_game: none }
+  skill = if @first_skill is none { @skill } else { @first_skill }
+  Record { ..self, skill, moves: try @first_game, first_game: none, first_skill: none }
 }
 
 // Whether a person plays this side.
