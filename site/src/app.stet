@@ -19,6 +19,7 @@ import ./views/masthead { Masthead }
 import ./views/musings { MealNote, Reasoning }
 import ./views/new_game { NewGame }
 import ./views/panel { Panel }
+import ./views/skill_picker { SkillPicker }
 import ./views/snow { Snow }
 import ./views/status { Status }
 import ./views/timeline { Timeline }
@@ -27,11 +28,12 @@ import ./views/timeline { Timeline }
 claim never uses Contest.new except [current.start, current.resumed]
 claim never uses Contest.resumed except [current.resumed, Contest.save_over]
 
-// Only a new game can replace the saved one. Every move goes through Contest.save_over, and a try
-// through Contest.begin_try and Contest.leave_try.
+// Only a new game can replace the saved one. Every move goes through Contest.save_over, a change of
+// skill through Contest.change_skill, and a try through Contest.begin_try and Contest.leave_try.
 claim never uses Storage.set except [
   current.start,
   current.save,
+  current.change_skill,
   current.begin_try,
   current.leave_try,
   routes.set,
@@ -81,7 +83,6 @@ view Player(side: Side) {
 
   <Panel
     side={side}
-    player={player_name(side)}
     snail={session.game.snail(side)}
     plan={@plan}
     next_meal={if @is_planning { session.eyed_meal } else { none }}
@@ -89,6 +90,13 @@ view Player(side: Side) {
     is_moving={session.game.mover() == side and not session.game.is_over()}
     has_won={session.game.outcome() == :won(side)}
   >
+    view player() {
+      if side == :steel and session.offers_skills and session.record.skill is some(skill) {
+        <SkillPicker chosen={skill}/>
+      } else {
+        {player_name(side)}
+      }
+    }
     if @plan.snail.trail.size < game.turn_count { <Choices plan={@plan} side={side}/> }
     if session.game.is_over() {
       <Keepsake snail={@plan.snail}/>

@@ -42,6 +42,15 @@ pub fn reply() -> Bool {
   next.reply() and save(next)
 }
 
+// Changes the computer's skill, or returns false if that's refused.
+pub fn change_skill(skill: Skill) -> Bool {
+  claim Contest.change_skill(skill: skill) called
+
+  shown = copy @contest
+  keep_unsaved_game()
+  @saved.change((edit last) => shown.change_skill(skill, edit last))
+}
+
 // Begins a try after this many moves, or returns false if it's refused.
 pub fn begin_try(count: Size) -> Bool {
   claim Contest.begin_try called

@@ -36,6 +36,7 @@ pub live game = if @looking_back_to is some(count) {
   current.contest.game
 }
 
+pub live offers_skills = current.contest.offers_skills()
 pub live is_try = @record.first_game is not none
 pub live offers_try = current.contest.offers_try(@moves_shown)
 pub live reasoning = @record.reasoning_after(@moves_shown)
@@ -68,6 +69,10 @@ pub fn catch_up() {
   @notice = none
   @eyed = none
   ask_to_leave_try.stop()
+}
+
+pub fn change_skill(skill: Skill) {
+  if current.change_skill(skill) { @notice = none }
 }
 
 // Begins a try from the position on show.

@@ -97,7 +97,9 @@ pub fn Record.reasoning_after(self, count: Size) -> List<Appraisal> {
   // It lists each move that there was, with figures that don't depend on the skill.
   claim if @skill is not none and count >= 2 {
     replay(Game(@seed), @moves[..latest]) is some(before)
-      and (every tile in before.moves() { any weighed in result { weighed.tile == tile } })
+      and (every tile in before.moves() {
+        any weighed in result { weighed.tile == tile }
+      })
       and (every weighed in result {
         before.moves().has(weighed.tile) and opponent.describes_its_meal(weighed, before)
       })

@@ -49,6 +49,11 @@ pub view Help(on.close) {
           "undo."
         </li>
         <li>
+          <b>"Choose your match. "</b>
+          "If the computer is too easy or too hard, pick another skill beside Steel's name, at any "
+          "time in the game. Steel makes its next move at that skill."
+        </li>
+        <li>
           <b>"Look back. "</b>
           "A finished game shows its turning points, and you can try again from any of your turns."
         </li>

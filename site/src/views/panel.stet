@@ -10,7 +10,7 @@ import ./spiral { Spiral }
 // `snail` is the snail as it really is. The shell is drawn as `plan` would leave it.
 pub view Panel(
   side: Side,
-  player: Str,
+  player: view(),
   snail: Snail,
   plan: Plan,
   next_meal: Mineral?,
@@ -27,7 +27,7 @@ pub view Panel(
   >
     <div class="tally">
       <h2>
-        {side.label} " " <small>{player}</small> if has_won { <Icon name={icons.crown}/> }
+        {side.label} " " <small>player()</small> if has_won { <Icon name={icons.crown}/> }
       </h2>
       <p
         class="score"
