@@ -103,6 +103,10 @@ main > :global(.steel) { grid-area: steel }
   .finished { grid-template-areas: "seafloor seafloor" "desk desk" "brass steel" }
   .desk { flex-wrap: wrap; justify-content: center }
 
+  /* Here the list of skills can lie over Go or the timeline, which a double click would then hit. */
+  .just-picked { pointer-events: none }
+  .just-picked :global(.skill-picker) { pointer-events: auto }
+
   .finished .desk {
     grid-template: "verdict again" "points scrubber" "history commentary" / minmax(0, 1fr) minmax(0, 1fr);
   }

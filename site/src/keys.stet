@@ -18,6 +18,10 @@ pub const commands: List<Command<Order>> = [
 
 var listener = shortcuts.Listener()
 
+pub fn is_command(event: KeyEvent) -> Bool {
+  commands.any(command => shortcuts.keys_of(event) == command.keys)
+}
+
 pub fn press(event: KeyEvent) {
   order = @listener.press(event, commands) else return
 

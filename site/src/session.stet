@@ -49,6 +49,7 @@ pub live can_plan = not @is_finished and not @plan.is_full()
 pub live targets: List<Tile> = if @can_plan { @plan.moves() } else { [] }
 pub live is_handing_over = hand_over.running
 pub live is_settling_in = settle_in.running
+pub live has_just_picked = change_skill.running
 pub live can_go = not @is_computers_turn and not @is_handing_over and not @plan.steps.is_empty()
 
 pub live eyed_meal = if @eyed is some(tile) and @targets.has(tile) {
@@ -71,8 +72,12 @@ pub fn catch_up() {
   ask_to_leave_try.stop()
 }
 
-pub fn change_skill(skill: Skill) {
+// The list of skills may have been covering Go, so this goes on to wait out a double click.
+pub action change_skill(skill: Skill) {
+  restart if running
+
   if current.change_skill(skill) { @notice = none }
+  await sleep(double_click_time)
 }
 
 // Begins a try from the position on show.

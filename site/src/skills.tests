@@ -211,3 +211,47 @@ test "How to play mentions the choice" {
   tab.click("How to play")
   expect tab.has_text(role(:dialog), "pick another skill beside Steel's name")
 }
+
+test "typing a skill's name, which may have an R or a G, picks it and does nothing else" {
+  (from, to) = each((Skill.hatchling, Skill.forager), (:ancient, :hatchling))
+  tab = open_record(easy_game(from))
+  plan_route(tab, ["D3", "C3"])
+  if each(false, true) { tab.click(picker) } else { tab.focus(picker) }
+  for letter in to.name.chars { tab.press("{letter}") }
+  tab.press("enter")
+  expect saved_game(tab) == easy_game(to) and tab.count(css(".leg")) == 2
+}
+
+test "the game's keys do nothing in the open list, and work again after a pick" {
+  tab = open_record(easy_game(:hatchling))
+  plan_route(tab, ["D3", "C3"])
+  tab.click(picker)
+  for key in ["1", "2", "3", "r", "g", "s", "backspace", "escape"] { tab.press(key) }
+  expect saved_game(tab) == easy_game(:hatchling) and tab.count(css(".leg")) == 2
+
+  pick(tab, "Forager")
+  for (key, steps) in [("backspace", 1), ("s", 8), ("g", 7), ("escape", 0)] {
+    tab.press(key)
+    expect tab.count(css(".leg")) == steps and tab.count(role(:option)) == 0
+  }
+
+  expect saved_game(tab) == easy_game(:forager, "D3") and tab.is_focused(picker)
+}
+
+test "a double click on a skill that lies over Go doesn't take a step" {
+  set_time_limit(120s)
+
+  // The phone is made just so tall that the list's last skill is over Go.
+  tab = open_on_phone(easy_game(:hatchling), 1600)
+  plan_route(tab, ["D3"])
+  tab.click(picker)
+  last = role(:option, "Ancient")
+  tab.resize(390, (tab.bounding_box(last).y + 60.0).to_int() else panic("it has a place"))
+  tab.point_at(last, 20.0, 20.0)
+  for (pause, moves) in [(0ms, ""), (450ms, ""), (1s, "D3")] {
+    wait(pause)
+    tab.pointer_down()
+    tab.pointer_up()
+    expect saved_game(tab) == easy_game(:ancient, moves)
+  }
+}
