@@ -90,7 +90,9 @@ test "in a short window, a blocked snail's minerals and every control are in vie
   rest = tab.bounding_box("Blocked: rest here")
   expect minerals.size == 3 and not minerals.any(box => box.overlaps(rest))
 
-  controls = [css(".timeline"), "Back", "Clear", "Suggest"].map(name => tab.bounding_box(name))
+  controls = ["Steel's skill", css(".timeline"), "Back", "Clear", "Suggest"].map(
+    name => tab.bounding_box(name)
+  )
   for box in minerals + controls + [rest] { expect box.y >= 0.0 and box.y + box.height <= 620.0 }
 
   tab.click("Suggest")

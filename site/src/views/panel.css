@@ -64,6 +64,11 @@ small {
 .whorls { flex: 1 1 0; min-height: 6rem; position: relative }
 .whorls :global(svg) { position: absolute; inset: 0 }
 
+/* The margin is for the turn labels, which don't shrink with the shell. */
+@media (width > 60rem) {
+  .whorls { container: whorls / size; margin-block: 0.25rem }
+}
+
 @media (width > 60rem) and (max-height: 43rem) {
   .panel { gap: 0.3rem; padding-block: 0.5rem }
 }

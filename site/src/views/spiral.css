@@ -61,6 +61,13 @@
 text { fill: #9db2c1; font-size: 8px; text-anchor: middle }
 .lip { fill: var(--metal); font-size: 10px; font-style: italic }
 
+/* The shell shrinks with a short window, but its labels stay at 10.5 pixels. The drawing is 204
+   units high, and tan(atan2(a, b)) divides one length by another. */
+@container whorls (height < 267px) {
+  .spiral { overflow: visible }
+  .due, .lip { font-size: calc(10.5px * tan(atan2(204px, 100cqh))) }
+}
+
 @keyframes grow {
   from { rotate: 0deg; scale: 1; opacity: 0.3 }
 }

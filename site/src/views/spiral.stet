@@ -99,9 +99,14 @@ view Lip(shell: Shell, next_meal: Mineral?) {
     <text class="lip" y="83">"lip"</text>
   }
   for age in 0..whorl - 1 {
-    at = geometry.spiral_point(F64(age), 1.0 + 0.085 / geometry.spiral_scale(F64(age)))
+    at = geometry.spiral_point(F64(age), 1.0 + 0.059 / geometry.spiral_scale(F64(age)))
     tilt = (geometry.spiral_turn(age) + 90) % 180 - 90
-    <text class="due" dy="2.6" transform="translate({at.text()}) rotate({tilt})">
+    // A label stands on the shell or hangs from it, so that larger type grows away from the rim.
+    <text
+      class="due"
+      dy={if at.y > 0.0 { "0.65em" } else { "0" }}
+      transform="translate({at.text()}) rotate({tilt})"
+    >
       if foresight.season_of(shell.lip() - age) is some(season) {
         "turn {season.first}"
       } else {
