@@ -51,7 +51,7 @@ pub view Help(on.close) {
         <li>
           <b>"Choose your match. "</b>
           "If the computer is too easy or too hard, pick another skill beside Steel's name, at any "
-          "time in the game. Steel makes its next move at that skill."
+          "time in the game."
         </li>
         <li>
           <b>"Look back. "</b>

@@ -4,6 +4,7 @@
   min-height: 1.7rem;
   margin-block: -0.5rem;
   padding-block: 0;
+  vertical-align: 0.2rem;
 }
 
 @media (max-width: 60rem) {
