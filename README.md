@@ -50,6 +50,8 @@ It judges a shell by the best path that its segments allow, as if the rival were
 - The figures for a move that Steel has already made keep their values, and the meal that it took comes first.
 - A pick in a try is for that try. The first game keeps its own opponent, since a try never changes it.
 - A tab that hasn't heard of a newer save can't change the skill. It shows the saved game instead.
+- The game's keys do nothing while the list is open. On a small screen the list can cover Go, so for half a second after a pick, the rest of the game ignores the pointer.
+- A version of the page from before this choice gives a try's first game the try's skill, if it saves.
 
 ## What's proved
 
@@ -69,12 +71,18 @@ These hold for every position. The claims are in site/src/rules, apart from a fe
 - It's always the game that its record's moves lead to, and each of those is legal. No method that changes it, even one that's added later, can do more than add one legal move at the end.
 - Against the computer, a person can't move for Steel, and the computer moves for nobody else. Its move is the first choice of the skill in the record.
 - A record reads back from its saved text, and resumes as the same game. One with an illegal move is refused, and so is a try whose first game is illegal or unfinished.
-- **Saving a move never loses a saved turn.** A game is written over a legal save just when it's that game with one more move. The page has four functions that save a game. One asks this rule, two ask the rules for tries, and the last starts a new game. *The proof stops there.* That the first three keep the rule's answer, when each is called, and that the page shows what's saved, are only tested.
+- **Saving a move never loses a saved turn.** A game is written over a legal save just when it's that game with one more move. The page has five functions that save a game. One asks this rule, one asks the rule for changing the skill, two ask the rules for tries, and the last starts a new game. *The proof stops there.* That the first four keep the rule's answer, when each is called, and that the page shows what's saved, are only tested.
+
+**Changing the skill**
+
+- **It never makes a move.** What it saves opens in exactly the same position, with the same moves, against the skill that was picked. It's accepted just when the game is unfinished, is against the computer and is exactly the saved one, and otherwise changes nothing.
+- **Steel moves at the skill that the game has then.** A move that was made at one skill is never written over a legal save that has another. That the panel names that skill, and that the plan stays, are only tested.
+- The figures for Steel's last move cover just the moves that it had, and are the same at every skill. The move that it made comes first.
 
 **A try**
 
 - **It begins exactly as the game stood,** with the same seafloor, opponent and moves so far. It's offered just where a person was to move in a finished game. Its shells only grow at the lip, as in any game.
-- **It never changes the first game.** Beginning a try, beginning another from it and saving a move all keep the same first game, and leaving gives that game back, finished.
+- **It never changes the first game.** Beginning a try, beginning another from it, changing the skill and saving a move all keep the same first game, with its own opponent, and leaving gives that game back, finished.
 - Beginning or leaving is accepted only if the saved game is exactly the one that the tab has, and otherwise changes nothing. Beginning never writes over an unfinished game.
 
 **Looking back**
@@ -111,7 +119,7 @@ These proofs take Stet's own libraries as given, and say nothing of how long any
 - That the page hands the rules the rival, the seafloor and the tile that were picked, asks the computer for its reply, and cuts a plan after each move.
 - That a cost is a whole number of tenths, so that one decimal shows it exactly.
 - That a try starts with no plans, that leaving an unfinished one asks first, and that a new game or Retry drops both games.
-- That a route's numbers are clear of each other and of the tiles' names, and that the page fits 1280 by 620.
+- That a route's numbers are clear of each other and of the tiles' names, and that the page fits 1280 by 620, with the turn labels round its shells at 10 pixels or more.
 - That a held key acts once, and that for half a second after a move, Go and the buttons that could erase the game do nothing. For as long after a try is begun or left, the game ignores the pointer.
 - Everything that the page shows. Page tests play it by pointer and by keys, and read back the scores, the shells, the timeline, the opponent's figures, the result, the chart, the turning points and each move's explanation. They read each gem's movement off its drawing, on the tiles and in the shells. No test listens to the sound.
 
@@ -127,9 +135,9 @@ These proofs take Stet's own libraries as given, and say nothing of how long any
 | rules/ | The game, plans, the opponent, turning points (hindsight) and what gave each move (memory), as plain values with their claims |
 | current.stet | The game in progress, and saving |
 | routes.stet | Each side's planned route, and saving it |
-| session.stet | Planning, the computer's pause, looking back and tries |
+| session.stet | Planning, the computer's pause and skill, looking back and tries |
 | review.stet | A finished game's turning points, which a worker finds, and the move that's explained |
 | keys.stet, sound.stet | The keyboard, and the notes that minerals ring |
 | views/ | The drawings and controls, each with its style sheet |
 
-The page uses Stet's look, icons, dialog, shortcuts and tooltips. It leaves out extra/undo, because a move can't be taken back, and toasts, because its notices belong in the line above the seafloor. It leaves out extra/data_table too, since the timeline and the turning points are rows of buttons, with nothing to sort or filter. Stet has no part for charts here, so the closing one is drawn by hand.
+The page uses Stet's look, icons, dialog, menus, shortcuts and tooltips. It leaves out extra/undo, because a move can't be taken back, and toasts, because its notices belong in the line above the seafloor. It leaves out extra/data_table too, since the timeline and the turning points are rows of buttons, with nothing to sort or filter. Stet has no part for charts here, so the closing one is drawn by hand.
