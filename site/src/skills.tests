@@ -255,3 +255,11 @@ test "a double click on a skill that lies over Go doesn't take a step" {
     expect saved_game(tab) == easy_game(:ancient, moves)
   }
 }
+
+test "an open list outlasts Steel's reply, unless that ends the game" {
+  (made, options) = each((37, 3), (39, 0))
+  tab = open_record(record_of(1, :forager, long_game[..3 * made]))
+  tab.click(picker)
+  wait(1s)
+  expect saved_game(tab)?.moves.size == made + 1 and tab.count(role(:option)) == options
+}
