@@ -48,7 +48,11 @@ view Page() {
   <div class="page dark" on.keydown={keys.press(event)}>
     <Snow/>
     <Masthead on.help={@is_reading_rules = true} on.new_game={@is_setting_up = true}/>
-    <main class.finished={session.is_finished} class.settling={session.is_settling_in} class.just-picked={session.has_just_picked}>
+    <main
+      class.finished={session.is_finished}
+      class.settling={session.is_settling_in}
+      class.just-picked={session.has_just_picked}
+    >
       <div class="seafloor">
         <Status/>
         <div class="frame">

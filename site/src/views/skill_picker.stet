@@ -16,7 +16,11 @@ pub view SkillPicker(chosen: Skill) {
 
   // Keys that are pressed in the open list don't reach the game.
   <span class="skill-picker" on.keydown={event.stop_propagation()}>
-    <menus.Select aria-label="Steel's skill" popup_label="Skills" on.keydown={press_on_button(event)}>
+    <menus.Select
+      aria-label="Steel's skill"
+      popup_label="Skills"
+      on.keydown={press_on_button(event)}
+    >
       view label() { {chosen.label} }
       for skill in Skill.all {
         <menus.Option selected={skill == chosen} on.click={session.change_skill(skill)}>
