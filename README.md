@@ -55,7 +55,11 @@ It judges a shell by the best path that its segments allow, as if the rival were
 
 ## What's proved
 
-These hold for every position. The claims are in site/src/rules, apart from a few in app.stet and current.stet.
+These hold for every position. The claims are in site/src/rules, apart from a few in app.stet and current.stet. They share three limits:
+
+- **They're about the rules, and not the screen.** That the page asks the right rule at the right time, saves its answer and shows it, is only tested.
+- **They trust the browser to keep a save.** A browser that crashes can lose the last minute of play. If two tabs save within a few milliseconds, one change can be lost. If storage is full, the page says so and plays on without saving.
+- They take Stet's own libraries as given, and say nothing of how long anything takes.
 
 **The game**
 
@@ -68,35 +72,34 @@ These hold for every position. The claims are in site/src/rules, apart from a fe
 
 **The game in progress**
 
-- It's always the game that its record's moves lead to, and each of those is legal. No method that changes it, even one that's added later, can do more than add one legal move at the end.
-- Against the computer, a person can't move for Steel, and the computer moves for nobody else. Its move is the first choice of the skill in the record.
-- A record reads back from its saved text, and resumes as the same game. One with an illegal move is refused, and so is a try whose first game is illegal or unfinished.
-- **Saving a move never loses a saved turn.** A game is written over a legal save just when it's that game with one more move. The page has five functions that save a game. One asks this rule, one asks the rule for changing the skill, two ask the rules for tries, and the last starts a new game. *The proof stops there.* That the first four keep the rule's answer, when each is called, and that the page shows what's saved, are only tested.
+- The position is always the one that the moves so far lead to, and each of those is legal. Play only ever adds one legal move at the end.
+- Against the computer, a person can't move for Steel, and the computer moves for nobody else. Its move is the first choice of the game's present skill.
+- A saved game opens as the same game. A save with an illegal move is refused, and so is a try whose first game is illegal or unfinished.
+- **Saving a move never loses a saved turn.** A move is saved over a legal save just when it's the next move of that very game. The only other things that save a game are changing the skill, beginning or leaving a try, and starting afresh. A new game or Retry replaces whatever was saved.
 
 **Changing the skill**
 
-- **It never makes a move.** What it saves opens in exactly the same position, with the same moves, against the skill that was picked. It's accepted just when the game is unfinished, is against the computer and is exactly the saved one, and otherwise changes nothing.
-- **Steel moves at the skill that the game has then.** A move that was made at one skill is never written over a legal save that has another. That the panel names that skill, and that the plan stays, are only tested.
+- **It never makes a move.** What it saves opens in exactly the same position, with the same moves, against the skill that was picked. A pick is accepted just when the game is unfinished and against the computer, and the tab has the latest save. Otherwise it changes nothing.
+- **Steel moves at the skill that the game has then.** Once another skill has been saved, a move that was chosen at the old one is refused.
 - The figures for Steel's last move cover just the moves that it had, and are the same at every skill. The move that it made comes first.
 
 **A try**
 
 - **It begins exactly as the game stood,** with the same seafloor, opponent and moves so far. It's offered just where a person was to move in a finished game. Its shells only grow at the lip, as in any game.
 - **It never changes the first game.** Beginning a try, beginning another from it, changing the skill and saving a move all keep the same first game, with its own opponent, and leaving gives that game back, finished.
-- Beginning or leaving is accepted only if the saved game is exactly the one that the tab has, and otherwise changes nothing. Beginning never writes over an unfinished game.
+- Beginning or leaving is accepted only if the tab has the latest save, and otherwise changes nothing. Beginning never writes over an unfinished game.
 
 **Looking back**
 
-- **A turning point's better move was legal, and its cost is right.** It's the Ancient's own choice, it isn't the move that was made, and the cost is the difference in their merits.
+- **A turning point's better move was legal, and its cost is right.** It's the Ancient's own choice, it isn't the move that was made, and the cost is how much worse the Ancient judges the move that was made.
 - **No costlier move by that person is left out.** They're in the order that's given above, and a move that cost 0.5 or more is missing only if three come before it. None is found for the computer, or in an unfinished game.
 - **A segment is found to give a move just when it was marked on that turn and led to that tile.** Every move has one, and a rest has none. The segment that's named for a turn holds what was grazed on that turn.
 - A meal is found to be used on just the turns whose moves it gave, and too late just when it was grazed after turn 15.
-- Asking these about the move that's on show, and putting the answers into words, are only tested.
 
 **The opponent**
 
-- **It values a mineral by when it will become playable.** A shell's worth is that of its best path, on which a segment is of use only on its three turns, and a warm turn loses a tenth for each turn of waiting.
-- **That worth is part of what picks its move, at every skill.** A move's merit is the lead in score and in the shells' worth after best play for one, two or eight turns, plus the misjudgment. It weighs every legal move and no other, and picks one with the most merit. Pruning changes no merit.
+- **It values a mineral by when it will become playable.** A shell's worth is that of its best path, as if the rival weren't there. A segment is of use only on its three turns, and a warm turn loses a tenth for each turn of waiting.
+- **That worth is part of what picks its move, at every skill.** A move's *merit* is the lead in score and in the shells' worth, after best play for as far as that skill looks, plus the misjudgment. It weighs every legal move and no other, and picks one with the most merit. The shortcuts in its search change no merit.
 - So by that measure, its choice is never worse than another move by more than it may misjudge, and the Ancient's is never worse at all. In a finished game, it counts itself ahead just when it has won.
 - The figure that it gives for a meal is what that meal adds to the shell's worth. That's from 0 to 1.5 warm turns, and 0 if the meal would come round after the last turn.
 - It always comes to a decision, unless it runs out of stack or memory.
@@ -105,9 +108,7 @@ These hold for every position. The claims are in site/src/rules, apart from a fe
 
 - A plan starts from the game as it is, and its steps move, graze and regrow by the rules above. The rival is an obstacle only to the mover's first step, and the steps that the mover can plan first are exactly its moves.
 - A route is kept up to its first step that can't be taken.
-- Suggest keeps the steps that were planned, and fills the plan with steps that it allows. No other way to fill it has more steps that would score.
-
-These proofs take Stet's own libraries as given, and say nothing of how long anything takes.
+- Suggest keeps the steps that were planned, and fills the plan with steps that it allows. No other way to fill it has more steps that would score, if the rival neither gets in the way nor grazes a tile on the route first.
 
 ## What's only tested
 
@@ -117,10 +118,11 @@ These proofs take Stet's own libraries as given, and say nothing of how long any
 - The names of the tiles and the movements.
 - That the page saves every move and plan, that every tab follows it, and that a damaged or illegal save gives a new game.
 - That the page hands the rules the rival, the seafloor and the tile that were picked, asks the computer for its reply, and cuts a plan after each move.
+- That Steel's panel names the skill that it plays at, and that changing the skill leaves the plan alone.
 - That a cost is a whole number of tenths, so that one decimal shows it exactly.
 - That a try starts with no plans, that leaving an unfinished one asks first, and that a new game or Retry drops both games.
 - That a route's numbers are clear of each other and of the tiles' names, and that the page fits 1280 by 620, with the turn labels round its shells at 10 pixels or more.
-- That a held key acts once, and that for half a second after a move, Go and the buttons that could erase the game do nothing. For as long after a try is begun or left, the game ignores the pointer.
+- That a held key acts once, and that for half a second after a person's move or the game's last, Go, Retry and Play another do nothing. For as long after a try is begun or left, the game ignores the pointer.
 - Everything that the page shows. Page tests play it by pointer and by keys, and read back the scores, the shells, the timeline, the opponent's figures, the result, the chart, the turning points and each move's explanation. They read each gem's movement off its drawing, on the tiles and in the shells. No test listens to the sound.
 
 ## What's checked as it runs
