@@ -24,3 +24,39 @@ None of these breaks a rule as it was meant, but each could hurt a player. The l
 4. **Putting an older version of the page back loses part of a try,** as README.md says. On its first move, the version at 87d48eb dropped the first game, and the one at c16cfcb dropped the first game's skill. An old tab that's merely still open is safe: it couldn't save the try, and said so.
 5. **The turn labels round a shell are about 8 pixels** at 390 by 844 and at 768 by 1024. The ticket asked for 10 only at 1280 by 620.
 6. **Two tabs that save within a few milliseconds can lose one change,** by Stet's guide. I couldn't make it happen.
+
+## 2027-01-09, a second review, at 28adfde
+
+**One small bug, in what's shown under a light high-contrast theme.** I found none in the rules, the opponent or saving.
+
+### The bug
+
+**With a light high-contrast theme, the timeline rings the wrong segments, and a picked turning point can't be read.** I used Chromium's emulation of `forced-colors: active` with `prefers-color-scheme: light`, at 1280 by 800.
+
+- In game C, plan D3 C3 D3. Under Turn 6, the ring should be on the crawl south-west, which leads to D3, as it is without the theme. Instead the crawl east and the leap north-west have black rings, and the planned segment has none that can be seen. Turns 7 and 8 are reversed in the same way. The route and the tiles' names under the segments are right.
+- In game A, pick the turning point. It should still say "Turn 7 cost 2.5", since that's the only place that gives the cost. Those words turn white on cream, and can't be read.
+
+A dark high-contrast theme rings every segment, but the planned one is still told apart by its fill. Games A and B are those of the ticket on learning from a finished game, at 1246719. A is on seafloor 1 against the Forager, and B on seafloor 13 between two people.
+
+### What I tried
+
+All of it was on the built page, in headless Chromium, and touch was emulated. I read all of the rules, and didn't repeat the first review's check against a model.
+
+- A browser that forbids storage, through a whole game, the look back and a try. The worker's script missing, replaced by a page, stalled and offline.
+- High contrast, a light theme, a large default font, a phone on its side, and windows as small as 320 by 200.
+- French, Dvorak and Russian keys, the number pad, Caps Lock and modifiers, and the keys after the focused button is disabled or gone.
+- About 580 hurried turns against the Ancient with a second tab, hidden or on show, and with either tab or both slowed. No save went back to fewer moves.
+- 1,800 plans on 600 seafloors, for numbers that cover each other or a name. None did, and Suggest always took under 0.1 seconds.
+- That a click reaches its tile through the snails, arrows and numbers. Whether a dialog opens with Start or Drop the try under the pointer, at ten sizes. Which notes ring, muted and not. The slider after a reload and after Back.
+
+### For the owner to decide
+
+The first review's list still stands. These are new, with the likeliest first.
+
+1. **Picking a tile to plan a rest can make a move instead.** In game B before Brass's turn 11, pick A1. The page says "You'd be blocked there. Plan a rest, or take the first step." Pick A1 again, and Brass moves, for good. A turn earlier, with A2 A1 planned, the same pick only plans the rest. README.md does say that a second pick takes a step.
+2. **With two windows open, a plan can be cut without a word.** In game A before Brass's turn 7, plan E4 D5 and press Go. Steel takes D5, and only one window says that the plan was cut. With the player's window slowed fourfold, it didn't say so in 6 of 14 runs. At full speed, or with the other tab hidden, it always did.
+3. **The half-second pause holds in one window only.** When game A ended, Retry in a second window erased it about 0.15 seconds later. README.md gives the pause without that limit.
+4. **A slow double tap on Play another can start a game.** At 390 by 844, the page can be scrolled so that the dialog's Start opens over that button. Two taps 0.45 seconds apart then replace the finished game with a random seafloor. Taps 0.3 seconds apart are safe.
+5. **If the worker's script stalls as it loads, no turning points are listed.** The page still said "The Ancient is looking over the game…" when I stopped, after 30 seconds. If the script simply fails to load, they're listed at once.
+6. **With a Russian layout, S doesn't suggest.** It was the only letter that I tried there.
+7. **If storage is forbidden, the notice covers Go on a phone,** with Back, Clear and Suggest, until it's dismissed.
