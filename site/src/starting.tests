@@ -1,0 +1,83 @@
+// Page tests of starting afresh, by Start or Retry, when there may be a game to lose.
+import test_tabs { BrowserTab, css, open_tab }
+
+import ./page {
+  advice, better_game, easy_opening, long_game, open_record, plan_route, record_of, saved_game,
+  scores,
+}
+import ./rules/record { Record }
+
+with test_tabs
+
+const retry = "Retry this seafloor"
+
+fn first_game() -> Record { record_of(1, :forager, long_game) }
+
+fn try_of(moves: Str) -> Record {
+  Record { ..record_of(1, :forager, moves), first_game: first_game().moves }
+}
+
+// What the open question says, or nothing if none is open.
+fn question(tab: BrowserTab) -> Text { tab.texts(css("dialog")).join("") }
+
+fn ask_for(tab: BrowserTab, seafloor: Int, rival: Str) {
+  for button in ["New game", rival] { tab.click(button) }
+  tab.type("Seafloor", "{seafloor}")
+  tab.click("Start")
+}
+
+test "Enter three times on New game keeps an unfinished game, which goes only once that's agreed" {
+  unfinished = record_of(2, :hatchling, easy_opening)
+  tab = open_record(unfinished)
+  plan_route(tab, ["D3"])
+  tab.focus("New game")
+  for _ in 0..2 { tab.press("enter") }
+  expect saved_game(tab) == unfinished
+  expect question(tab).contains("It isn't finished, and its moves would be lost.")
+  tab.press("enter")
+  expect question(tab) == "" and tab.is_focused("New game")
+  for _ in 0..2 {
+    expect saved_game(tab) == unfinished and tab.texts(css(".prompt b")) == ["Turn 6 of 20"]
+    expect tab.texts(css(".result b")) == ["D3"]
+    tab.reload()
+  }
+
+  ask_for(tab, 7, "Ancient")
+  tab.click("Drop the game")
+  expect saved_game(tab) == record_of(7, :ancient, "") and tab.count(css(".leg")) == 0
+  expect tab.texts(css(".prompt b")) == ["Turn 1 of 20"]
+
+  ask_for(tab, 8, "Forager")
+  expect saved_game(tab) == record_of(8, :forager, "") and question(tab) == ""
+}
+
+test "neither Retry nor Start asks at the end of a game" {
+  tab = open_record(first_game())
+  if each(false, true) { tab.click(retry) } else { ask_for(tab, 1, "Forager") }
+  expect saved_game(tab) == record_of(1, :forager, "") and question(tab) == ""
+}
+
+test "Retry asks before it drops a try's first game, until another tab goes back to that" {
+  tabs = [open_record(try_of(better_game)), open_tab("/")]
+  tabs[0].click(retry)
+  expect saved_game(tabs[0]) == try_of(better_game)
+  expect question(tabs[0]).contains("Your first game would be lost")
+  tabs[0].click("Keep both")
+  expect saved_game(tabs[0]) == try_of(better_game) and scores(tabs[0]) == ["11", "14"]
+
+  tabs[0].click(retry)
+  tabs[1].click("Back to the first game")
+  expect saved_game(tabs[0]) == first_game()
+  for tab in tabs {
+    expect question(tab) == "" and advice(tab) == "The game is over."
+    expect scores(tab) == ["10", "16"]
+  }
+}
+
+test "Start asks in a try in which no move has been made" {
+  tab = open_record(try_of(""))
+  ask_for(tab, 7, "Ancient")
+  expect saved_game(tab) == try_of("") and question(tab).contains("Your first game would be lost")
+  tab.click("Drop both")
+  expect saved_game(tab) == record_of(7, :ancient, "")
+}
