@@ -28,7 +28,10 @@ import ./views/timeline { Timeline }
 claim never uses Contest.new except [current.start, current.resumed]
 claim never uses Contest.resumed except [current.resumed, Contest.save_over]
 
-// Only a new game can replace the saved one. Every move goes through Contest.save_over, a change of
+// A game is only given up when the player has said yes to a question.
+claim before current.start(_, _, given_up) { given_up is none or dialog.confirm returned true }
+
+// A new game goes through Contest.start_over, every move through Contest.save_over, a change of
 // skill through Contest.change_skill, and a try through Contest.begin_try and Contest.leave_try.
 claim never uses Storage.set except [
   current.start,

@@ -23,7 +23,14 @@ fn resumed(last: Record?, otherwise: Seed) -> Contest {
 
 pub fn random_seed() -> Seed { 1 + Random.below(max_seed) }
 
-pub fn start(seed: Seed, skill: Skill?) { @saved.set(Contest(seed, skill).record) }
+// Starts a new game, or returns false if that's refused. `given_up` is the game that the player has
+// agreed to lose, if they were asked.
+pub fn start(seed: Seed, skill: Skill?, given_up: Record?) -> Bool {
+  claim Contest.start_over(given_up: given_up) called
+
+  fresh = Contest(seed, skill)
+  @saved.change((edit last) => fresh.start_over(given_up, edit last))
+}
 
 // Saves the game that's on show if none has been saved, so that a plan for it outlasts a reload.
 pub fn keep_unsaved_game() {

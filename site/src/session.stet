@@ -59,7 +59,7 @@ pub live eyed_meal = if @eyed is some(tile) and @targets.has(tile) {
 }
 
 pub fn start(seed: Seed, skill: Skill?) {
-  current.start(seed, skill)
+  _ = current.start(seed, skill, given_up: none)
   routes.clear()
   catch_up()
 }

@@ -111,6 +111,33 @@ pub fn Contest.save_over(self, edit saved: Record?) -> Bool {
   true
 }
 
+// Writes this new game over the saved one. `given_up` is the game that the player has agreed to
+// lose, if they were asked. Returns false if they have to be asked, or another game is saved.
+pub fn Contest.start_over(self, given_up: Record?, edit saved: Record?) -> Bool {
+  claim saved == if result { some(@record) } else { old saved }
+
+  // However stale the tab is, neither an unfinished game's moves nor a try's first game is lost,
+  // unless the player gave up that very game.
+  claim if old saved is some(last) and is_legal(last) and given_up != last {
+    saved == last or (last.first_game is none and (last.moves.is_empty() or last.moves.size == 40))
+  }
+
+  // Nothing else holds up a new game, apart from an answer that was about some other game.
+  claim if old saved is some(last) and is_legal(last) {
+    result
+      == if given_up is none {
+        last.first_game is none and not (1 <= last.moves.size <= 39)
+      } else {
+        given_up == last
+      }
+  } else {
+    result
+  }
+
+  saved = @record
+  true
+}
+
 pub fn Contest.offers_skills(self) -> Bool {
   claim result == (@record.skill is not none and @record.moves.size < 40)
 
