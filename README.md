@@ -15,6 +15,8 @@ Pick a glowing tile to plan a step, and pick it again, or press **Go**, to take 
 
 The game and the plans are saved in the browser at every change. Every tab shows that one game, so a move or a new game in one is made in them all. There's one game at a time, apart from a try's first game.
 
+**Start** and **Retry** ask first if they'd drop a try's first game, or an unfinished game in which a move has been made, and the question says which. Otherwise they don't ask. Declining, which Enter and Escape both do, keeps the game and the plans, and goes back to them. The question is withdrawn if another tab changes the game. A tab that hasn't heard of a newer save goes by the saved game, and not the one that it was showing.
+
 ## The rules
 
 - Each of the 36 tiles has a mineral, which is a *crawl* of one tile or a *leap* of two, in one of six headings.
@@ -35,7 +37,7 @@ A plan treats the rival as an obstacle only until the rival next moves. After ea
 
 - A finished try shows the first game's score beside its own. A try that's begun from it replaces it, and keeps the same first game.
 - **Back to the first game** drops the try, and asks first if it's unfinished. The question is withdrawn if another tab changes the game meanwhile.
-- A new game or Retry drops both.
+- A new game or Retry drops both, once the player has agreed.
 - A tab that hasn't heard of a newer save can't begin or leave a try. It shows the saved game instead.
 - A version of the page from before tries reads a try as a plain game, and drops the first game if it saves a move.
 
@@ -75,7 +77,8 @@ These hold for every position. The claims are in site/src/rules, apart from a fe
 - The position is always the one that the moves so far lead to, and each of those is legal. Play only ever adds one legal move at the end.
 - Against the computer, a person can't move for Steel, and the computer moves for nobody else. Its move is the first choice of the game's present skill.
 - A saved game opens as the same game. A save with an illegal move is refused, and so is a try whose first game is illegal or unfinished.
-- **Saving a move never loses a saved turn.** A move is saved over a legal save just when it's the next move of that very game. The only other things that save a game are changing the skill, beginning or leaving a try, and starting afresh. A new game or Retry replaces whatever was saved.
+- **Saving a move never loses a saved turn.** A move is saved over a legal save just when it's the next move of that very game. The only other things that save a game are changing the skill, beginning or leaving a try, and starting afresh.
+- **A new game never replaces an unfinished game's moves, or a try's first game, unless the player gave up that very game.** The page gives one up only after a yes to a question. With nothing of that kind to lose, a new game needs no yes.
 
 **Changing the skill**
 
@@ -121,6 +124,7 @@ These hold for every position. The claims are in site/src/rules, apart from a fe
 - That Steel's panel names the skill that it plays at, and that changing the skill leaves the plan alone.
 - That a cost is a whole number of tenths, so that one decimal shows it exactly.
 - That a try starts with no plans, that leaving an unfinished one asks first, and that a new game or Retry drops both games.
+- That the question before a new game says what would be lost, that a yes gives up the game that's on show, and that another tab's change withdraws the question. A third Enter or a double click doesn't agree to it.
 - That a route's numbers are clear of each other and of the tiles' names, and that the page fits 1280 by 620, with the turn labels round its shells at 10 pixels or more.
 - That a held key acts once, and that for half a second after a person's move or the game's last, Go, Retry and Play another do nothing. For as long after a try is begun or left, the game ignores the pointer.
 - Everything that the page shows. Page tests play it by pointer and by keys, and read back the scores, the shells, the timeline, the opponent's figures, the result, the chart, the turning points and each move's explanation. They read each gem's movement off its drawing, on the tiles and in the shells. No test listens to the sound.

@@ -26,7 +26,7 @@ import ./views/timeline { Timeline }
 
 // The page can only come by another game by starting a new one, or by resuming the saved one.
 claim never uses Contest.new except [current.start, current.resumed]
-claim never uses Contest.resumed except [current.resumed, Contest.save_over]
+claim never uses Contest.resumed except [current.resumed, Contest.save_over, Contest.start_over]
 
 // A game is only given up when the player has said yes to a question.
 claim before current.start(_, _, given_up) { given_up is none or dialog.confirm returned true }

@@ -119,7 +119,10 @@ test "only a new game loses a saved turn, and every tab shows the saved game" {
       :move => for key in ["1", "2", "3", "r", "g"] { tab.press(key) }
       :pause => wait(1s)
       :reload => tab.reload()
-      :new_game => for button in ["New game", "Start"] { tab.click(button) }
+      :new_game => {
+        for button in ["New game", "Start"] { tab.click(button) }
+        if not before.moves.is_empty() { tab.click("Drop the game") }
+      }
     }
 
     now = saved_game(tab) else panic("a game is saved")

@@ -58,17 +58,52 @@ pub live eyed_meal = if @eyed is some(tile) and @targets.has(tile) {
   none
 }
 
+// Starts a new game, and asks first if that would lose an unfinished game or a try's first game.
 pub fn start(seed: Seed, skill: Skill?) {
-  _ = current.start(seed, skill, given_up: none)
+  if current.start(seed, skill, given_up: none) {
+    begin_afresh()
+  } else {
+    ask_to_start(seed, skill)
+  }
+}
+
+action ask_to_start(seed: Seed, skill: Skill?) {
+  skip if running
+
+  is_sure = if @is_try {
+    await dialog.confirm(
+      "Drop both games?",
+      detail: "Your first game would be lost, and so would this try.",
+      accept: "Drop both",
+      decline: "Keep both",
+      is_destructive: true,
+    )
+  } else {
+    await dialog.confirm(
+      "Drop this game?",
+      detail: "It isn't finished, and its moves would be lost.",
+      accept: "Drop the game",
+      decline: "Keep playing",
+      is_destructive: true,
+    )
+  }
+
+  // The game is read after the answer, since Steel may have replied meanwhile.
+  if is_sure and current.start(seed, skill, given_up: @record) { begin_afresh() }
+}
+
+fn begin_afresh() {
   routes.clear()
   catch_up()
 }
 
-// Drops what was about the last position, when a new game or another tab has replaced it.
+// Drops what was about the last position, including any question, when a new game or another tab
+// has replaced it.
 pub fn catch_up() {
   @looking_back_to = none
   @notice = none
   @eyed = none
+  ask_to_start.stop()
   ask_to_leave_try.stop()
 }
 
@@ -89,7 +124,6 @@ pub fn back_to_first_game() {
   if @is_finished { leave_try() } else { ask_to_leave_try() }
 }
 
-// The question is withdrawn if another tab changes the game, since it was about the old one.
 action ask_to_leave_try() {
   skip if running
 

@@ -79,7 +79,7 @@ test "a new game drops the plan, and the reply that Steel was about to make" {
   tab.click("New game")
   tab.click("Ancient")
   tab.type("Seafloor", "42")
-  tab.click("Start")
+  for button in ["Start", "Drop the game"] { tab.click(button) }
   wait(2s)
   expect tab.is_visible("Seafloor 42") and tab.count(css(".leg")) == 0
   expect label(tab, ".snail.steel") == "Steel, at D7"

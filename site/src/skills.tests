@@ -116,7 +116,7 @@ test "on a phone, New game opens with the skill that was picked, and a friend ha
 
   tab.tap("New game")
   expect tab.is_checked("Forager")
-  for target in ["A friend", "Start"] { tab.tap(target) }
+  for target in ["A friend", "Start", "Drop the game"] { tab.tap(target) }
   expect names(tab, "Second player") and not tab.is_visible(picker)
 }
 

@@ -1,5 +1,6 @@
 // Page tests of starting afresh, by Start or Retry, when there may be a game to lose.
-import test_tabs { BrowserTab, css, open_tab }
+import json
+import test_tabs { BrowserTab, css, open_tab, wait }
 
 import ./page {
   advice, better_game, easy_opening, long_game, open_record, plan_route, record_of, saved_game,
@@ -80,4 +81,82 @@ test "Start asks in a try in which no move has been made" {
   expect saved_game(tab) == try_of("") and question(tab).contains("Your first game would be lost")
   tab.click("Drop both")
   expect saved_game(tab) == record_of(7, :ancient, "")
+}
+
+test "a tab that missed a save asks about the game that's saved, and not the one that it showed" {
+  tab = open_record(first_game())
+  (newer, words, yes) = each(
+    (record_of(1, :forager, "D2 D6"), "It isn't finished", "Drop the game"),
+    (try_of("D2 D6"), "Your first game would be lost", "Drop both"),
+  )
+  tab.store(:local, "game", json.encode(newer), is_heard: false)
+  tab.click(retry)
+  expect saved_game(tab) == newer and question(tab).contains(words)
+  tab.click(yes)
+  expect saved_game(tab) == record_of(1, :forager, "")
+}
+
+test "a yes doesn't cover moves that another tab has made since, even if this one missed them" {
+  tab = open_record(record_of(1, :forager, "D2 D6"))
+  ask_for(tab, 7, "Ancient")
+  (newer, is_heard) = (record_of(1, :forager, "D2 D6 D3 D5"), each(true, false))
+  tab.store(:local, "game", json.encode(newer), is_heard: is_heard)
+  tab.store(:local, "routes", `{"brass":[{"q":-2,"r":0}]}`)
+  if not is_heard { tab.click("Drop the game") }
+  expect question(tab) == "" and saved_game(tab) == newer and tab.is_visible("Go to D2")
+}
+
+test "a game can be dropped while Steel thinks, whether or not it replies first" {
+  tab = open_record(record_of(1, :forager, "D2"))
+  ask_for(tab, 7, "Ancient")
+  wait(each(0s, 2s))
+  tab.click("Drop the game")
+  wait(2s)
+  expect saved_game(tab) == record_of(7, :ancient, "")
+}
+
+test "moves that couldn't be saved are asked about too" {
+  tab = open_record(record_of(1, :forager, ""))
+  tab.set_storage_full(true)
+  plan_route(tab, ["D2", "D2"])
+  wait(1s)
+  for answer in ["Keep playing", "Drop the game"] {
+    expect tab.texts(css(".prompt b")) == ["Turn 2 of 20"]
+    ask_for(tab, 7, "Ancient")
+    tab.click(answer)
+  }
+
+  expect tab.is_visible("Seafloor 7") and tab.texts(css(".prompt b")) == ["Turn 1 of 20"]
+}
+
+test "both people's plans outlast a no, by button or by Escape" {
+  tab = open_record(record_of(1, none, ""))
+  plan_route(tab, ["D2", "D3"])
+  tab.click("Go to D2")
+  plan_route(tab, ["D6"])
+  ask_for(tab, 7, "Ancient")
+  if each(false, true) { tab.click("Keep playing") } else { tab.press("escape") }
+  wait(1s)
+  tab.click("Go to D6")
+  expect tab.is_visible("Go to D3")
+}
+
+test "a double click on Retry doesn't answer the question that opens under it" {
+  set_time_limit(120s)
+
+  // The phone is made just so tall that "Drop both" appears under Retry.
+  tab = open_record(try_of(better_game))
+  tab.resize(390, 1600)
+  wait(1s)
+  button = tab.bounding_box(retry)
+  tab.resize(390, (2.0 * (button.y - 20.0)).to_int() else panic("it has a place"))
+  tab.point_at(retry, button.width - 50.0, 16.0)
+  tab.double_click(retry)
+  expect saved_game(tab) == try_of(better_game) and tab.is_visible("Drop both")
+
+  // A press that comes later is meant.
+  wait(1s)
+  tab.pointer_down()
+  tab.pointer_up()
+  expect saved_game(tab) == record_of(1, :forager, "")
 }

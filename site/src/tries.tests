@@ -113,15 +113,15 @@ test "the second person can try again, and a new game then drops both games" {
   expect label(tab, ".snail.steel") == "Steel, at D3"
     and label(tab, ".snail.brass") == "Brass, at D6"
 
-  for button in ["New game", "Start"] { tab.click(button) }
+  for button in ["New game", "Start", "Drop both"] { tab.click(button) }
   expect not tab.is_visible(back)
   tab.reload()
   expect not tab.is_visible(back) and not tab.is_visible("A try")
 }
 
-test "Retry drops both games" {
+test "Retry drops both games, once that's agreed" {
   tab = open_record(try_after(40))
-  tab.click("Retry this seafloor")
+  for button in ["Retry this seafloor", "Drop both"] { tab.click(button) }
   expect saved_game(tab) == record_of(1, :forager, "") and not tab.is_visible(back)
 }
 

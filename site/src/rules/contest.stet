@@ -134,8 +134,17 @@ pub fn Contest.start_over(self, given_up: Record?, edit saved: Record?) -> Bool 
     result
   }
 
+  if saved is some(last) and Contest.resumed(last) is some(kept) {
+    may_go = if given_up is none { not kept.is_worth_keeping() } else { given_up == last }
+    if not may_go { return false }
+  }
+
   saved = @record
   true
+}
+
+fn Contest.is_worth_keeping(self) -> Bool {
+  @record.first_game is not none or not (@record.moves.is_empty() or @game.is_over())
 }
 
 pub fn Contest.offers_skills(self) -> Bool {
