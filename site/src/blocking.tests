@@ -2,8 +2,10 @@
 import test_tabs { css, open_tab, wait }
 
 import ./page {
-  advice, glowing, ground, label, long_game, open_record, plan_route, record_of, scores, take_step,
+  advice, friendly_game, glowing, ground, label, long_game, open_record, plan_route, record_of,
+  saved_game, scores, take_step,
 }
+import ./rules/record { Record }
 
 with test_tabs
 
@@ -24,6 +26,37 @@ test "a snail that can move isn't offered a rest" {
   expect not tab.is_visible("Blocked: rest here")
   tab.click(ground("D2"))
   expect tab.count(css(".leg")) == 0
+}
+
+// The game between two people, before this turn of Brass's. It's blocked at A1 after turn 11.
+fn before_turn(turn: Int) -> Record { record_of(13, none, friendly_game[..6 * (turn - 1)]) }
+
+test "if a plan's only step ends blocked, the advice tells taking it from planning a rest" {
+  tab = open_record(before_turn(11))
+  tab.click(ground("A1"))
+  expect advice(tab) == `Pick A1 again to go there. "Blocked: rest here" plans a rest.`
+  if each(false, true) { tab.click("Blocked: rest here") } else { tab.press("r") }
+  expect tab.texts(css(".result b")) == ["A1", "rest"] and saved_game(tab) == before_turn(11)
+
+  tab.click("Back")
+  tab.click(ground("A1"))
+  expect label(tab, ".snail.brass") == "Brass, at A1" and saved_game(tab)?.moves.size == 21
+}
+
+test "if that step is itself a rest, the advice says that a second pick takes the rest" {
+  tab = open_record(before_turn(12))
+  tab.click(ground("A1"))
+  expect advice(tab) == `Pick A1 again to take the rest. "Blocked: rest here" plans another.`
+  tab.click(ground("A1"))
+  expect saved_game(tab)?.moves.size == 23
+}
+
+test "at the end of a longer plan, picking the tile only plans the rest" {
+  tab = open_record(before_turn(10))
+  plan_route(tab, ["A2", "A1"])
+  expect advice(tab) == "You'd be blocked there. Plan a rest, or take the first step."
+  tab.click(ground("A1"))
+  expect tab.texts(css(".result b")) == ["A2", "A1", "rest"] and saved_game(tab) == before_turn(10)
 }
 
 test "a plan is cut short when the rival takes its next tile" {
