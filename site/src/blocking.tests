@@ -5,6 +5,9 @@ import ./page {
   advice, friendly_game, glowing, ground, label, long_game, open_record, plan_route, record_of,
   saved_game, scores, take_step,
 }
+import ./rules/game { Seed }
+import ./rules/helpers { finished_record }
+import ./rules/plan { Plan }
 import ./rules/record { Record }
 
 with test_tabs
@@ -57,6 +60,38 @@ test "at the end of a longer plan, picking the tile only plans the rest" {
   expect advice(tab) == "You'd be blocked there. Plan a rest, or take the first step."
   tab.click(ground("A1"))
   expect tab.texts(css(".result b")) == ["A2", "A1", "rest"] and saved_game(tab) == before_turn(10)
+}
+
+test "whatever is planned, picking its last tile makes a move just when the advice says so" (
+  seed: Seed,
+  picks: List<u8>,
+) {
+  set_time_limit(120s)
+
+  // The plans lead up to a rest in some game, or through it.
+  whole = finished_record(seed, picks)
+  rest = List.filled_by(32, i => i + 4).first_where(at => whole.moves[at] == whole.moves[at - 2])
+  for (turns_before, steps) in [(2, 1), (2, 2), (1, 1), (1, 2), (0, 1)] {
+    count = (rest else 4) - 2 * turns_before
+    record = Record { ..whole, moves: whole.moves[..count] }
+    route = List.filled_by(steps, i => whole.moves[count + 2 * i])
+    position = record.game_after(count)
+    planned = Plan.along(position, position.mover(), route).route().map(tile => tile.name())
+    tab = open_record(record)
+    tab.press("escape")
+    tab.click(ground(planned[0]))
+    if planned.size == 2 and planned[1] == planned[0] {
+      tab.press("r")
+    } else {
+      plan_route(tab, planned[1..])
+    }
+
+    (words, last) = (advice(tab), planned[planned.size - 1])
+    expect tab.count(css(".leg")) == planned.size
+    tab.click(ground(last))
+    expect (saved_game(tab) != record) == words.contains("Pick {last} again")
+    tab.close()
+  }
 }
 
 test "a plan is cut short when the rival takes its next tile" {
