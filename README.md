@@ -13,6 +13,8 @@ It's written in Stet, whose pages are experimental. It needs Node 22.15 or later
 
 Pick a glowing tile to plan a step, and pick it again, or press **Go**, to take it. Or keep picking, to sketch up to eight turns. The shell grows along with the route, and **The turns ahead** shows what each turn will offer. **Suggest** finishes a plan with its warmest route. **How to play** has the rules and the keys.
 
+A second pick takes a plan's only step even if the snail would be blocked after it. The advice then says so, and names **Blocked: rest here**, which plans the rest, as R does.
+
 The game and the plans are saved in the browser at every change. Every tab shows that one game, so a move or a new game in one is made in them all. There's one game at a time, apart from a try's first game.
 
 **Start** and **Retry** ask first if they'd drop a try's first game, or an unfinished game in which a move has been made, and the question says which. Otherwise they don't ask. Declining, which Enter and Escape both do, keeps the game and the plans, and goes back to them. The question is withdrawn if another tab changes the game. A tab that hasn't heard of a newer save goes by the saved game, and not the one that it was showing.
@@ -121,6 +123,7 @@ These hold for every position. The claims are in site/src/rules, apart from a fe
 - The names of the tiles and the movements.
 - That the page saves every move and plan, that every tab follows it, and that a damaged or illegal save gives a new game.
 - That the page hands the rules the rival, the seafloor and the tile that were picked, asks the computer for its reply, and cuts a plan after each move.
+- That the advice says to pick a tile again just when that would make a move, in plans that lead up to a rest or through one.
 - That Steel's panel names the skill that it plays at, and that changing the skill leaves the plan alone.
 - That a cost is a whole number of tenths, so that one decimal shows it exactly.
 - That a try starts with no plans, that leaving an unfinished one asks first, and that a new game or Retry drops both games.

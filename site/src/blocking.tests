@@ -1,11 +1,11 @@
 // Page tests of what happens when a snail's way is barred.
+import random
 import test_tabs { css, open_tab, wait }
 
 import ./page {
   advice, friendly_game, glowing, ground, label, long_game, open_record, plan_route, record_of,
   saved_game, scores, take_step,
 }
-import ./rules/game { Seed }
 import ./rules/helpers { finished_record }
 import ./rules/plan { Plan }
 import ./rules/record { Record }
@@ -62,14 +62,25 @@ test "at the end of a longer plan, picking the tile only plans the rest" {
   expect tab.texts(css(".result b")) == ["A2", "A1", "rest"] and saved_game(tab) == before_turn(10)
 }
 
-test "whatever is planned, picking its last tile makes a move just when the advice says so" (
-  seed: Seed,
-  picks: List<u8>,
-) {
+test "that advice doesn't move the seafloor between the two picks" {
+  set_time_limit(120s)
+  tab = open_record(before_turn(each(11, 12)))
+  for (width, height) in [(360, 740), (820, 1180), (1280, 620)] {
+    tab.resize(width, height)
+    before = tab.bounding_box(ground("A1"))
+    tab.click(ground("A1"))
+    expect advice(tab).starts_with("Pick A1 again") and tab.bounding_box(ground("A1")) == before
+    tab.press("escape")
+  }
+}
+
+test "whatever is planned, picking its last tile makes a move just when the advice says so" {
   set_time_limit(120s)
 
   // The plans lead up to a rest in some game, or through it.
-  whole = finished_record(seed, picks)
+  seed = each(1..=10)
+  var rng = random.new(seed)
+  whole = finished_record(seed, List.filled_by(seed - 1, _ => u8(rng.below(6))))
   rest = List.filled_by(32, i => i + 4).first_where(at => whole.moves[at] == whole.moves[at - 2])
   for (turns_before, steps) in [(2, 1), (2, 2), (1, 1), (1, 2), (0, 1)] {
     count = (rest else 4) - 2 * turns_before

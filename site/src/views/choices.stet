@@ -7,6 +7,8 @@ import ../rules/plan { Plan }
 import ../session
 import ./gem { GemIcon }
 
+pub const rest_label = "Blocked: rest here"
+
 pub view Choices(plan: Plan, side: Side) {
   live is_active = side == session.planner and session.can_plan
 
@@ -40,7 +42,7 @@ pub view Choices(plan: Plan, side: Side) {
     }
     if @is_active and plan.moves().has(plan.snail.tile) {
       <button class="primary rest" on.click={session.plan_step(plan.snail.tile)}>
-        "Blocked: rest here"
+        {rest_label}
       </button>
     }
   </div>

@@ -1,6 +1,7 @@
 // One line that says whose turn it is, and what they can do.
 import ../rules/game { turn_count }
 import ../session
+import ./choices { rest_label }
 
 pub view Status() {
   live turn = min(session.game.steel.shell.turn(), turn_count)
@@ -42,10 +43,18 @@ fn advice() -> Text {
     return "That's as far as you can plan. Take the first step when you like."
   }
 
-  if is_blocked {
-    return "You'd be blocked there. Plan a rest, or take the first step."
+  if plan.steps.size > 1 {
+    if is_blocked { return "You'd be blocked there. Plan a rest, or take the first step." }
+    return "Plan further, or take the first step."
   }
 
-  if plan.steps.size > 1 { return "Plan further, or take the first step." }
-  "Pick {plan.snail.tile.name()} again to go there, or plan further."
+  // A second pick takes a plan's only step, so it can't plan a rest on that tile.
+  step = plan.steps[0]
+  again = "Pick {step.to.name()} again to"
+  if not is_blocked { return "{again} go there, or plan further." }
+  if step.from == step.to {
+    "{again} take the rest. \"{rest_label}\" plans another."
+  } else {
+    "{again} go there. \"{rest_label}\" plans a rest."
+  }
 }
