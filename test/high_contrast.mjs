@@ -5,6 +5,7 @@ import { recordOf, withChromium } from "./chromium.mjs";
 const easyOpening = recordOf(2, "hatchling", "D2 D6 D3 D5 C3 E4 B3 E3 C3 F2");
 const longGame = recordOf(1, "forager", "D2 D6 D3 D5 D2 E5 C2 F4 D3 E4 E3 E5 E4 D5 E5 C4 E6 D5 C5 D3 "
   + "A3 C3 B4 D3 B5 C3 C5 D3 D5 C3 E4 D3 E3 C3 D3 C4 E3 C3 D3 C4");
+const blocked = recordOf(4, "forager", "D2 D6 D3 C5 E3 B4 F3 C5 E4 D5");
 
 // The least contrast that WCAG allows for words, and for marks.
 const readable = 4.5, visible = 3;
@@ -49,27 +50,32 @@ async function takePicture(tab, name, style = "") {
   await tab.run(() => void document.adoptedStyleSheets.pop());
 }
 
-// The words inside these elements that are hard to tell from what's behind them.
+// The words inside this element that are hard to tell from what's behind them. A theme lets no
+// element's words be blanked without its other colors changing, so each run of them is wrapped.
 async function faintWords(tab, selector) {
+  await tab.run(within => {
+    const runs = [], walker = document.createTreeWalker(document.body, NodeFilter.SHOW_TEXT);
+    while (walker.nextNode()) runs.push(walker.currentNode);
+    for (const run of runs) {
+      const parent = run.parentElement;
+      if (!run.data.trim() || !parent.closest(within) || parent.closest(".sr-only")) continue;
+      const tag = parent instanceof SVGElement ? "tspan" : "span";
+      const wrapper = document.createElementNS(parent.namespaceURI, tag);
+      wrapper.dataset.words = "";
+      run.replaceWith(wrapper);
+      wrapper.append(run);
+    }
+  }, selector);
   await takePicture(tab, "shown");
   await takePicture(tab, "blank", `
-    * { -webkit-text-fill-color: transparent !important }
-    text { fill: transparent !important }`);
-  const words = await tab.run(within => {
-    const found = [], walker = document.createTreeWalker(document.body, NodeFilter.SHOW_TEXT);
-    while (walker.nextNode()) {
-      const text = walker.currentNode.data.trim(), parent = walker.currentNode.parentElement;
-      if (!text || !parent.closest(within) || parent.closest(".sr-only")) continue;
-      if (!parent.checkVisibility({ opacityProperty: true })) continue;
-      const range = new Range();
-      range.selectNode(walker.currentNode);
-      const box = range.getBoundingClientRect(), behind = blank(box);
+    [data-words] { forced-color-adjust: none; color: transparent !important; fill: transparent }`);
+  const words = await tab.run(() => [...document.querySelectorAll("[data-words]")]
+    .filter(wrapper => wrapper.checkVisibility({ opacityProperty: true }))
+    .map(wrapper => {
+      const box = wrapper.getBoundingClientRect(), behind = blank(box);
       const best = shown(box).reduce((most, it, i) => Math.max(most, contrast(it, behind[i])), 0);
-      found.push({ text, best });
-    }
-
-    return found;
-  }, selector);
+      return { text: wrapper.textContent.trim(), best };
+    }));
   if (words.length === 0) throw new Error(`there are no words in ${selector}`);
   return words.filter(it => it.best < readable).map(it => `"${it.text}" ${it.best.toFixed(1)}`);
 }
@@ -80,12 +86,44 @@ async function standingOut(tab, selector) {
   const [most, next] = await tab.run((among, least) => {
     const [paper] = bare(new DOMRect(0, 0, 1, 1));
     return [...document.querySelectorAll(among)].map(element => ({
-      name: element.ariaLabel ?? element.textContent,
+      name: element.ariaLabel ?? element.textContent.replace(/\s+/g, " ").trim(),
       ink: bare(element.getBoundingClientRect()).filter(it => contrast(it, paper) >= least).length,
     })).sort((one, other) => other.ink - one.ink);
   }, selector, visible);
   return most.ink > 2 * next.ink ? most.name : "none";
 }
+
+const newGame = "header > button:last-child";
+
+// Each has a game, what to press in it, and any row in which one element is marked, by its name.
+const screens = [
+  { name: "a turn", game: easyOpening, marked: { ".reasoning li": "Chosen: F2 +0.5" } },
+  {
+    name: "a plan",
+    game: easyOpening,
+    presses: ["[data-tile=D3]", "[data-tile=C3]", "[data-tile=D3]"],
+    marked: {
+      "[data-turn='6'] .offer": "Turn 6: crawl south-west",
+      "[data-turn='7'] .offer": "Turn 7: crawl north-east",
+      "[data-turn='8'] .offer": "Turn 8: crawl south-west",
+      ".timeline .turn": "Turn 9",
+    },
+  },
+  { name: "a blocked snail", game: blocked, presses: [".rest"] },
+  { name: "a refused pick", game: blocked, presses: ["[data-tile=A1]"] },
+  { name: "the skills", game: blocked, presses: [".skill-picker button"], within: "[role=listbox]" },
+  { name: "the rules", game: blocked, presses: ["header .ghost:not(.icon)"], within: "dialog" },
+  { name: "a new game", game: blocked, presses: [newGame], within: "dialog" },
+  { name: "a question", game: blocked, presses: [newGame, "dialog .primary"], within: "dialog" },
+  { name: "a try's ending", game: { ...longGame, first_game: longGame.moves }, until: ".point" },
+  { name: "a turning point", game: longGame, presses: [".point"] },
+  {
+    name: "two people's turning points",
+    game: { ...longGame, skill: null },
+    presses: [".steel .point"],
+    marked: { ".point": "Turn 17 cost 1.0 C3 taken E2 better" },
+  },
+];
 
 await withChromium(async openWindow => {
   const tab = await openWindow();
@@ -107,15 +145,15 @@ await withChromium(async openWindow => {
       ],
     });
 
-    await tab.open(easyOpening);
-    await tab.plan("D3 C3 D3");
-    for (const [turn, heading] of [[6, "south-west"], [7, "north-east"], [8, "south-west"]]) {
-      const found = await standingOut(tab, `[data-turn="${turn}"] .offer`);
-      expect("the planned segment", found, `Turn ${turn}: crawl ${heading}`);
-    }
+    for (const { name, game, presses = [], until, within = "body", marked = {} } of screens) {
+      await tab.open(game);
+      for (const selector of presses) await tab.click(selector);
+      await tab.waitFor(until ?? within);
+      for (const [row, wanted] of Object.entries(marked)) {
+        expect(`what stands out in ${name}`, await standingOut(tab, row), wanted);
+      }
 
-    await tab.open(longGame);
-    await tab.click(".point");
-    expect("faint words at a turning point", await faintWords(tab, ".point, .plot, .due"), []);
+      expect(`faint words in ${name}`, await faintWords(tab, within), []);
+    }
   }
 });
