@@ -44,7 +44,10 @@ fn advice() -> Text {
   }
 
   if plan.steps.size > 1 {
-    if is_blocked { return "You'd be blocked there. Plan a rest, or take the first step." }
+    if is_blocked {
+      return "You'd be blocked there. Plan a rest, or take the first step."
+    }
+
     return "Plan further, or take the first step."
   }
 
