@@ -4,6 +4,7 @@ A strategy game in a web page. Two iron-clad snails compete for the warmth of a 
 
     stet run --watch    # serves it at http://127.0.0.1:8080
     stet test           # checks the code and runs its tests
+    stet test --scripts # also checks the built site, in Chromium
     stet prove          # proves its claims
     stet release        # writes the site to site/dist
 
@@ -18,6 +19,8 @@ A second pick takes a plan's only step even if the snail would be blocked after 
 The game and the plans are saved in the browser at every change. Every tab shows that one game, so a move or a new game in one is made in them all. There's one game at a time, apart from a try's first game.
 
 **Start** and **Retry** ask first if they'd drop a try's first game, or an unfinished game in which a move has been made, and the question says which. Otherwise they don't ask. Declining, which Enter and Escape both do, keeps the game and the plans, and goes back to them. The question is withdrawn if another tab changes the game. A tab that hasn't heard of a newer save goes by the saved game, and not the one that it was showing.
+
+Under a light or a dark high-contrast theme, words and the chart take the theme's colors, and a thick ring marks each planned segment. The seafloor, the shells and the minerals keep their own colors.
 
 ## The rules
 
@@ -129,6 +132,7 @@ These hold for every position. The claims are in site/src/rules, apart from a fe
 - That a try starts with no plans, that leaving an unfinished one asks first, and that a new game or Retry drops both games.
 - That the question before a new game says what would be lost, that a yes gives up the game that's on show, and that another tab's change withdraws the question. A third Enter or a double click doesn't agree to it.
 - That a route's numbers are clear of each other and of the tiles' names, and that the page fits 1280 by 620, with the turn labels round its shells at 10 pixels or more.
+- That under Chromium's light and dark high-contrast themes, at 1280 by 800, every word on eleven screens has a contrast of 4.5 or more, and the planned segment, the open turn, Steel's meal and the picked turning point each stand out. test/high_contrast.mjs measures that in pictures of the built page.
 - That a held key acts once, and that for half a second after a person's move or the game's last, Go, Retry and Play another do nothing. For as long after a try is begun or left, the game ignores the pointer.
 - Everything that the page shows. Page tests play it by pointer and by keys, and read back the scores, the shells, the timeline, the opponent's figures, the result, the chart, the turning points and each move's explanation. They read each gem's movement off its drawing, on the tiles and in the shells. No test listens to the sound.
 

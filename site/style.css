@@ -26,3 +26,9 @@ dialog { background: #0e1e2a }
 @media (prefers-reduced-motion: reduce) {
   *, ::before, ::after { animation: none !important; transition: none !important }
 }
+
+/* A high-contrast theme has its own colors for the focus, and for a disabled control, unfaded. */
+@media (forced-colors: active) {
+  :focus-visible { outline-color: CanvasText }
+  button:is(:disabled, [aria-disabled="true"]) { border-color: GrayText; color: GrayText; opacity: 1 }
+}

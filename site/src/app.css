@@ -122,3 +122,7 @@ main > :global(.steel) { grid-area: steel }
     grid-template: "verdict" "points" "scrubber" "commentary" "history" "again" / minmax(0, 1fr);
   }
 }
+
+@media (forced-colors: active) {
+  .corner-score { padding: 0.1rem 0.3rem; background: Canvas }
+}

@@ -59,6 +59,11 @@
   :global(.finished) .name { font-size: 20px }
 }
 
+/* The glow and the route are pale, so they need dark water behind them in any theme. */
+@media (forced-colors: active) {
+  .board { border-radius: 1rem; background: #07141f }
+}
+
 @keyframes regrow {
   from { rotate: -60deg; scale: 0.4 }
 }

@@ -28,3 +28,11 @@ polyline.steel { stroke-dasharray: 6 3 }
 @media (max-width: 60rem) {
   .history { min-height: 9rem }
 }
+
+/* A high-contrast theme changes the background, and not what's drawn on it. */
+@media (forced-colors: active) {
+  text, .total, .flag text { fill: CanvasText }
+  polyline, .cursor, .flag :is(line, circle) { stroke: CanvasText }
+  .flag text { stroke: Canvas }
+  .flag circle { fill: Canvas }
+}

@@ -39,3 +39,8 @@ li {
 
 .chosen { border-color: var(--metal); color: var(--foreground) }
 .warm { color: var(--warm) }
+
+/* A high-contrast theme paints transparent borders. */
+@media (forced-colors: active) {
+  li:not(.chosen) { border-color: Canvas }
+}

@@ -68,6 +68,11 @@ text { fill: #9db2c1; font-size: 8px; text-anchor: middle }
   .due, .lip { font-size: calc(10.5px * tan(atan2(204px, 100cqh))) }
 }
 
+/* These lie outside the shell, where a high-contrast theme changes the background. */
+@media (forced-colors: active) {
+  .due { fill: CanvasText }
+}
+
 @keyframes grow {
   from { rotate: 0deg; scale: 1; opacity: 0.3 }
 }

@@ -89,3 +89,10 @@ b { display: flex; align-items: center; color: var(--foreground) }
 @media (max-width: 44rem) {
   ol { grid-template-columns: repeat(4, minmax(0, 1fr)) }
 }
+
+/* A high-contrast theme paints transparent borders, and leaves a pressed button's colors to us. */
+@media (forced-colors: active) {
+  .open { outline: 2px solid; outline-offset: -3px }
+  .offer:not(.imagined, .gap) { border-color: Canvas }
+  .offer[aria-pressed="true"] { border: 3px solid Highlight; background: Canvas }
+}

@@ -53,3 +53,9 @@ ol { display: grid; grid-template-columns: repeat(3, minmax(0, 1fr)); gap: 0.3re
 .fork.taken { stroke-dasharray: 9 7 }
 rect { fill: currentColor }
 text { fill: #0a1118; font-size: 16px; font-weight: 700; text-anchor: middle }
+
+/* A high-contrast theme leaves the current button's colors to us. */
+@media (forced-colors: active) {
+  .point[aria-current="true"] { border-color: Highlight; background: Highlight; color: HighlightText }
+  .point :is(.taken, .better) { color: inherit }
+}
