@@ -7,6 +7,7 @@ import ./page {
   saved_game, scores, take_step,
 }
 import ./rules/helpers { finished_record }
+import ./rules/opponent { Skill }
 import ./rules/plan { Plan }
 import ./rules/record { Record }
 
@@ -137,9 +138,43 @@ test "a step that was planned while Steel thought is dropped if it lands there" 
   expect tab.count(css(".leg")) == 0 and glowing(tab) == ["E5"]
 }
 
-test "the waiting snail's segments aren't shown as blocked by the mover" {
-  tab = open_record(record_of(1, none, chase))
+test "the waiting snail's segments aren't shown as blocked by a mover that can leave" {
+  tab = open_record(record_of(1, each(none, some(Skill.forager)), chase))
   expect tab.texts(css(".brass .choice")) == ["to F3", "hits the vent", "to E4"]
+}
+
+test "they are by one that must rest, whichever snail that is, in play and in the look back" {
+  (record, panel, moves) = each(
+    (record_of(4, :forager, "D2 D6 D3 C5 E3 B4 F3 C5 E4 D5"), "steel", "to E5, hits Brass, to B3"),
+    (
+      record_of(19, none, "E1 D6 E2 D5 E3 C5 E4 D6 E5 E6 F5"),
+      "brass",
+      "hits Steel, off the edge, off the edge",
+    ),
+  )
+  expect open_record(record).texts(css(".{panel} .choice")).join(", ") == moves
+
+  var whole = copy record
+  while whole.game_after(whole.moves.size).moves().first() is some(tile) { whole.moves.push(tile) }
+  tab = open_record(whole)
+  tab.type("Drag to look back", "{record.moves.size}")
+  expect tab.texts(css(".{panel} .choice")).join(", ") == moves
+}
+
+// After B4, Steel must rest at B5.
+const cornering = "D2 D6 D3 D5 C3 C5 B3 B5"
+
+test "Steel's tile can't be planned while it thinks, if it must rest there" {
+  tab = open_record(record_of(25, :forager, cornering))
+  plan_route(tab, ["B4", "B4"])
+  expect advice(tab) == "Steel is thinking…" and glowing(tab) == ["B3"]
+  expect tab.texts(css(".brass .choice")) == ["to B3", "hits Steel", "off the edge"]
+  expect tab.is_disabled(css("[data-turn='6'] .offer:nth-child(2)"))
+  tab.press("2")
+  tab.click(ground("B5"))
+  expect tab.count(css(".leg")) == 0
+  wait(1s)
+  expect saved_game(tab) == record_of(25, :forager, "{cornering} B4 B5")
 }
 
 test "a snail that Steel's reply has just blocked is told to rest, and not that it can't" {
