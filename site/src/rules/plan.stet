@@ -83,6 +83,20 @@ pub proof fn starts_with_a_real_move(game: Game, tile: Tile) {
   claim Plan(game, game.mover()).moves().has(tile) == game.moves().has(tile)
 }
 
+// The waiting snail is never offered its rival's tile unless the rival has a way to leave it. If
+// the rival has none, the steps on offer are exactly the moves that there will be after its rest.
+pub proof fn counts_on_no_impossible_move(game: Game, tile: Tile) {
+  require not game.is_over()
+
+  spec held = game.snail(game.mover()).tile
+  spec offered = Plan(game, game.mover().rival()).moves()
+  claim if offered.has(held) {
+    any way in game.moves() { way != held }
+  }
+
+  claim if game.moves().has(held) { offered.has(tile) == game.after(held).moves().has(tile) }
+}
+
 // Returns false, and changes nothing, if the next step can't end on this tile.
 pub fn Plan.extend(edit self, tile: Tile) -> Bool {
   claim result == (old self).moves().has(tile)
