@@ -30,7 +30,7 @@ Under a light or a dark high-contrast theme, words and the chart take the theme'
 - After a move or a rest it grazes, and the tile's mineral joins its lip. The tile regrows, with its heading turned one step clockwise.
 - Each turn that ends beside the vent scores one. The higher score after 20 turns each wins, and equal scores tie.
 
-A plan treats the rival as an obstacle only until the rival next moves. After each reply, a plan is cut at the first step that can no longer be taken. While there's a plan, the tiles that it grazes show what will have regrown, and the page says so.
+A plan treats the rival as an obstacle only to its first step, and only if the rival can't leave before then. So when the snail to move must rest, its tile is barred to the other's next move, in that snail's panel and plan and in the look back, and when it can leave, its tile is open. After each reply, a plan is cut at the first step that can no longer be taken. While there's a plan, the tiles that it grazes show what will have regrown, and the page says so.
 
 ## Learning from a finished game
 
@@ -114,7 +114,8 @@ These hold for every position. The claims are in site/src/rules, apart from a fe
 
 **Plans**
 
-- A plan starts from the game as it is, and its steps move, graze and regrow by the rules above. The rival is an obstacle only to the mover's first step, and the steps that the mover can plan first are exactly its moves.
+- A plan starts from the game as it is, and its steps move, graze and regrow by the rules above. The rival is an obstacle only to a first step, and the steps that the mover can plan first are exactly its moves.
+- **The waiting snail is never offered a next move onto the tile of a rival that can't leave it.** If the mover must rest, the other's first steps are exactly the moves that it will then have. If the mover can leave, it's no obstacle.
 - A route is kept up to its first step that can't be taken.
 - Suggest keeps the steps that were planned, and fills the plan with steps that it allows. No other way to fill it has more steps that would score, if the rival neither gets in the way nor grazes a tile on the route first.
 

@@ -12,7 +12,7 @@ pub const horizon = 8
 pub data Step { key turn: Int, from: Tile, to: Tile, meal: Mineral }
 
 // `snail` and `floor` are as they would be after the steps. The rival is only known to be in the
-// way until it next moves, so `rival` is none from then on.
+// way until it may have moved, so `rival` is none from then on.
 pub type Plan {
   pub readonly snail: Snail,
   pub readonly floor: Seafloor,
@@ -21,7 +21,7 @@ pub type Plan {
 }
   // A plan never runs past the horizon, or the end of the game.
   claim @steps.size <= horizon and @snail.trail.size <= turn_count
-  // The rival has moved by the second step, so it's never an obstacle after the first.
+  // The rival may have moved by the second step, so it's never an obstacle after the first.
   claim @steps.is_empty() or @rival is none
 
 pub fn Plan.new(game: Game, side: Side) -> Plan {
@@ -29,11 +29,14 @@ pub fn Plan.new(game: Game, side: Side) -> Plan {
   claim identical(result.snail, game.snail(side)) and identical(result.floor, game.floor)
   claim result.steps.is_empty() and result.warm_steps() == 0
 
-  // The rival is in the way only if it won't move before this side's first step.
-  claim if side == game.mover() { result.rival == game.snail(side.rival()).tile }
-  claim if side != game.mover() { result.rival is none }
+  // The rival is in the way just if it can't leave before this side's first step.
+  spec other = game.snail(side.rival())
+  spec must_rest = not game.is_over() and snail.is_blocked(other, game.snail(side).tile)
+  claim if side == game.mover() or must_rest { result.rival == other.tile }
+  claim if side != game.mover() and not must_rest { result.rival is none }
 
-  rival = if game.mover() == side { some(game.snail(side.rival()).tile) } else { none }
+  held = game.snail(side.rival()).tile
+  rival = if game.mover() == side or game.moves().has(held) { some(held) } else { none }
   Plan { snail: game.snail(side), floor: game.floor, rival, steps: [] }
 }
 
