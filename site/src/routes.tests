@@ -1,7 +1,9 @@
 // Page tests that every window says when a move has cut a plan short.
+import random
 import test_tabs { BrowserTab, css, open_tab, wait }
 
 import ./page { advice, label, long_game, open_record, plan_route, record_of }
+import ./rules/opponent { Skill }
 
 with test_tabs
 
@@ -36,4 +38,33 @@ test "neither says so if nothing was cut" {
   tabs[0].click("Go to E4")
   reply_in(tabs, each(0, 1))
   for tab in tabs { expect advice(tab) == "Brass, pick a glowing tile." }
+}
+
+test "whoever moves, and in whichever window, they all report just the plans that lose a step" {
+  set_time_limit(240s)
+  (seed, skill) = each((1, some(Skill.forager)), (4, some(Skill.hatchling)), (13, none))
+  var rng = random.new(seed), cuts = 0, whole_plans = 0
+  tabs = [open_record(record_of(seed, skill, "")), open_tab("/")]
+
+  // The steps that each side has planned and not yet taken.
+  var left = [0, 0], side = 0
+  for _ in 0..18 {
+    tab = tabs[rng.below(2)]
+    for key in ["escape", "s"] { tab.press(key) }
+    left[side] = tab.count(css(".leg")) - 1
+    tab.press("g")
+    if skill is none {
+      side = 1 - side
+      wait(1s)
+    } else {
+      reply_in(tabs, rng.below(2))
+    }
+
+    is_cut = tab.count(css(".leg")) < left[side]
+    report = "{["Steel", "Brass"][side]}'s move has cut your plan short."
+    for shown in tabs { expect (advice(shown) == report) == is_cut }
+    if is_cut { cuts += 1 } else { whole_plans += 1 }
+  }
+
+  expect cuts > 0 and whole_plans > 0
 }
