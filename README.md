@@ -30,7 +30,9 @@ Under a light or a dark high-contrast theme, words and the chart take the theme'
 - After a move or a rest it grazes, and the tile's mineral joins its lip. The tile regrows, with its heading turned one step clockwise.
 - Each turn that ends beside the vent scores one. The higher score after 20 turns each wins, and equal scores tie.
 
-A plan treats the rival as an obstacle only to its first step, and only if the rival can't leave before then. So when the snail to move must rest, its tile is barred to the other's next move, in that snail's panel and plan and in the look back, and when it can leave, its tile is open. After each reply, a plan is cut at the first step that can no longer be taken. While there's a plan, the tiles that it grazes show what will have regrown, and the page says so.
+A plan treats the rival as an obstacle only to its first step, and only if the rival can't leave before then. So when the snail to move must rest, its tile is barred to the other's next move, in that snail's panel and plan and in the look back, and when it can leave, its tile is open.
+
+After each reply, a plan is cut at the first step that can no longer be taken. Every window then says so, even after a reload, until the player plans, moves or picks a skill. A step onto the tile of a rival that must rest is dropped from view at once, and reported when the rival has rested, unless the player has planned anew by then. While there's a plan, the tiles that it grazes show what will have regrown, and the page says so.
 
 ## Learning from a finished game
 
@@ -116,7 +118,7 @@ These hold for every position. The claims are in site/src/rules, apart from a fe
 
 - A plan starts from the game as it is, and its steps move, graze and regrow by the rules above. The rival is an obstacle only to a first step, and the steps that the mover can plan first are exactly its moves.
 - **The waiting snail is never offered a next move onto the tile of a rival that can't leave it.** If the mover must rest, the other's first steps are exactly the moves that it will then have. If the mover can leave, it's no obstacle.
-- A route is kept up to its first step that can't be taken.
+- A route is kept up to its first step that can't be taken. A move that takes a step off the waiting snail's plan is always found to have cut it, and one that leaves the route whole never is.
 - Suggest keeps the steps that were planned, and fills the plan with steps that it allows. No other way to fill it has more steps that would score, if the rival neither gets in the way nor grazes a tile on the route first.
 
 ## What's only tested
@@ -126,7 +128,7 @@ These hold for every position. The claims are in site/src/rules, apart from a fe
 - How a seafloor and the first shells are dealt, and that a number keeps giving the same start.
 - The names of the tiles and the movements.
 - That the page saves every move and plan, that every tab follows it, and that a damaged or illegal save gives a new game.
-- That the page hands the rules the rival, the seafloor and the tile that were picked, asks the computer for its reply, and cuts a plan after each move.
+- That the page hands the rules the rival, the seafloor and the tile that were picked, asks the computer for its reply, and cuts a plan after each move. That every window reports a cut, whichever one made the move, and none does if nothing was cut.
 - That the advice says to pick a tile again just when that would make a move, in plans that lead up to a rest or through one.
 - That Steel's panel names the skill that it plays at, and that changing the skill leaves the plan alone.
 - That a cost is a whole number of tenths, so that one decimal shows it exactly.

@@ -10,7 +10,7 @@ Routes is Json
 
 live saved = storage.slot("routes", Routes {})
 
-// A saved route may have been edited, so follow it only by way of Plan.along.
+// A saved route may have been cut short by a move, or edited, so follow it only by Plan.along.
 pub fn of(side: Side) -> List<Tile> {
   if side == :brass { @saved.value.brass } else { @saved.value.steel }
 }

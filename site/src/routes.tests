@@ -1,6 +1,6 @@
 // Page tests that every window says when a move has cut a plan short.
 import random
-import test_tabs { BrowserTab, css, open_tab, wait }
+import test_tabs { BrowserTab, css, open_tab, role, wait }
 
 import ./page { advice, label, long_game, open_record, plan_route, record_of }
 import ./rules/opponent { Skill }
@@ -40,9 +40,49 @@ test "neither says so if nothing was cut" {
   for tab in tabs { expect advice(tab) == "Brass, pick a glowing tile." }
 }
 
+test "the report goes from both windows once the player plans, or picks a skill, in either" {
+  tabs = open_two_windows()
+  plan_route(tabs[0], ["E4", "D5"])
+  tabs[0].click("Go to E4")
+  wait(1s)
+  for tab in tabs { expect tab.texts(css(".prompt .warning")) == [cut_by_steel] }
+  acting = tabs[each(0, 1)]
+  if each(false, true) {
+    for target in ["Steel's skill", role(:option, "Ancient")] { acting.click(target) }
+  } else {
+    acting.press("escape")
+  }
+
+  for tab in tabs { expect advice(tab) == "Brass, pick a glowing tile." }
+}
+
+test "a plan that leads to where Steel must rest is reported once it has rested" {
+  tabs = [open_record(record_of(25, :forager, "D2 D6 D3 D5 C3 C5 B3 B5")), open_tab("/")]
+  plan_route(tabs[0], ["B4", "B5"])
+  tabs[0].click("Go to B4")
+  for tab in tabs {
+    expect advice(tab) == "Steel is thinking…" and tab.count(css(".leg")) == 0
+  }
+
+  reply_in(tabs, each(0, 1))
+  for tab in tabs { expect advice(tab) == cut_by_steel }
+}
+
+test "a step that's saved just as another window takes its tile is reported too" {
+  tab = open_record(record_of(1, :forager, long_game[..3 * 14]))
+  tab.store(:local, "routes", `{"brass":[{"q":1,"r":0}]}`)
+  expect advice(tab) == cut_by_steel
+}
+
+test "a saved route that never could be followed isn't blamed on a move" {
+  tab = open_record(record_of(1, :forager, long_game[..3 * each(0, 14)]))
+  tab.store(:local, "routes", `{"brass":[{"q":3,"r":-3}]}`)
+  expect advice(tab) == "Brass, pick a glowing tile."
+}
+
 test "whoever moves, and in whichever window, they all report just the plans that lose a step" {
   set_time_limit(240s)
-  (seed, skill) = each((1, some(Skill.forager)), (4, some(Skill.hatchling)), (13, none))
+  (seed, skill) = each((1, some(Skill.forager)), (4, some(Skill.hatchling)), (1, none))
   var rng = random.new(seed), cuts = 0, whole_plans = 0
   tabs = [open_record(record_of(seed, skill, "")), open_tab("/")]
 

@@ -15,8 +15,8 @@ const thinking_time = 900ms
 // This is how long Windows and macOS allow between the halves of a double click.
 const double_click_time = 500ms
 
-// Something that the player should be told, until they next do anything or a snail moves.
-pub type Notice = out_of_reach(Tile) | not_blocked | plan_cut
+// Why a pick in this tab was refused, until the player next does anything or a snail moves.
+pub type Notice = out_of_reach(Tile) | not_blocked
 
 pub var notice: Notice? = none
 
@@ -51,6 +51,12 @@ pub live is_handing_over = hand_over.running
 pub live is_settling_in = settle_in.running
 pub live has_just_picked = change_skill.running
 pub live can_go = not @is_computers_turn and not @is_handing_over and not @plan.steps.is_empty()
+
+// A move leaves the saved route as it was, so every tab can tell whether it has cut the plan.
+pub live is_plan_cut = not @is_finished
+  and not @is_computers_turn
+  and @record.moves.last() is some(tile)
+  and Plan.is_cut_by(@record.game_after(@record.moves.size - 1), tile, routes.of(@planner))
 
 pub live eyed_meal = if @eyed is some(tile) and @targets.has(tile) {
   some(@plan.floor.at(tile))
@@ -111,7 +117,11 @@ pub fn catch_up() {
 pub action change_skill(skill: Skill) {
   restart if running
 
-  if current.change_skill(skill) { @notice = none }
+  if current.change_skill(skill) {
+    @notice = none
+    if @is_plan_cut { set_route(@plan.route()) }
+  }
+
   await sleep(double_click_time)
 }
 
@@ -210,16 +220,11 @@ action hand_over() {
   await sleep(double_click_time)
 }
 
-// Sounds the move that has just been made, and brings the next player's plan up to date.
+// Sounds the move that has just been made, and drops any notice from before it.
 fn follow_move() {
   moved = @game.snail(@game.mover().rival())
   sound.graze(moved.shell.segments[moved.shell.lip() - 1], moved.tile.is_beside_vent())
-
-  // This move may have blocked the next player's route, or turned a mineral that it relied on.
-  side = @game.mover()
-  route = Plan.along(@game, side, routes.of(side)).route()
-  @notice = if route.size < routes.of(side).size { :plan_cut } else { none }
-  routes.set(side, route)
+  @notice = none
 }
 
 task reply {

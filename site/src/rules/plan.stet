@@ -63,6 +63,22 @@ pub fn Plan.along(game: Game, side: Side, route: [Tile]) -> Plan {
   plan
 }
 
+// Whether a move to this tile cuts short a route of the snail that's waiting for it.
+pub fn Plan.is_cut_by(before: Game, tile: Tile, route: [Tile]) -> Bool {
+  require before.moves().has(tile)
+  spec waiting = before.mover().rival()
+  spec left = Plan.along(before.after(tile), waiting, route).steps.size
+
+  // It's true of every move that takes a step off the plan, and never of one that leaves it whole.
+  claim if left < Plan.along(before, waiting, route).steps.size { result }
+  claim if result { left < route.size }
+
+  // A first step to where the rival must rest is barred already, but it's the rest that cuts it.
+  if route.first() == tile { return true }
+  (side, after) = (before.mover().rival(), before.after(tile))
+  Plan.along(after, side, route).steps.size < Plan.along(before, side, route).steps.size
+}
+
 pub fn Plan.route(self) -> List<Tile> { @steps.map(step => step.to) }
 
 // How many of the steps end beside the vent.

@@ -9,7 +9,7 @@ pub view Status() {
   <p class="prompt" id="prompt" role="status" tabindex="-1">
     <b>"Turn {@turn} of {turn_count}"</b>
     " "
-    <span class.warning={session.notice is not none}>{advice()}</span>
+    <span class.warning={session.notice is not none or session.is_plan_cut}>{advice()}</span>
   </p>
 }
 
@@ -23,10 +23,10 @@ fn advice() -> Text {
   match session.notice {
     some(:out_of_reach(tile)) => return "No marked segment can take you to {tile.name()}."
     some(:not_blocked) => return "A snail can only rest when it's blocked."
-    some(:plan_cut) => return "{session.planner.rival().label}'s move has cut your plan short."
     none => {}
   }
 
+  if session.is_plan_cut { return "{session.planner.rival().label}'s move has cut your plan short." }
   if session.is_computers_turn { return "Steel is thinking…" }
   is_blocked = plan.moves().has(plan.snail.tile)
   if plan.steps.is_empty() {
