@@ -156,4 +156,6 @@ These hold for every position. The claims are in site/src/rules, apart from a fe
 | keys.stet, sound.stet | The keyboard, and the notes that minerals ring |
 | views/ | The drawings and controls, each with its style sheet |
 
+A page test can't force colors, so test/ has a script for that, and chromium.mjs, which it drives the browser with.
+
 The page uses Stet's look, icons, dialog, menus, shortcuts and tooltips. It leaves out extra/undo, because a move can't be taken back, and toasts, because its notices belong in the line above the seafloor. It leaves out extra/data_table too, since the timeline and the turning points are rows of buttons, with nothing to sort or filter. Stet has no part for charts here, so the closing one is drawn by hand.

@@ -22,7 +22,7 @@ function serve(request, response) {
   }
 }
 
-// Calls `use` with a function that opens a window, and closes everything afterward.
+// Calls `use` with a function that opens a tab, and closes everything afterward.
 export async function withChromium(use) {
   const server = createServer(serve);
   await new Promise(listening => server.listen(0, "127.0.0.1", listening));
@@ -56,7 +56,7 @@ export async function withChromium(use) {
 
   try {
     await use(async () => {
-      const { targetId } = await send("Target.createTarget", { url: "about:blank", newWindow: true });
+      const { targetId } = await send("Target.createTarget", { url: "about:blank" });
       const { sessionId } = await send("Target.attachToTarget", { targetId, flatten: true });
       const address = `http://127.0.0.1:${server.address().port}`;
       return new Tab(address, (method, params) => send(method, params, sessionId));
@@ -109,13 +109,12 @@ class Tab {
 
   async click(selector) {
     await this.waitFor(selector);
-    await this.run(it => {
+    await this.run(async it => {
       document.querySelector(it).dispatchEvent(new MouseEvent("click", { bubbles: true }));
-    }, selector);
-  }
 
-  async plan(names) {
-    for (const name of names.split(" ")) await this.click(`[data-tile=${name}]`);
+      // By the second frame, the page has drawn what the click changed.
+      for (const _ of [1, 2]) await new Promise(requestAnimationFrame);
+    }, selector);
   }
 
   // A picture of the window, as a PNG in base64.

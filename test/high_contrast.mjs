@@ -3,8 +3,8 @@
 import { recordOf, withChromium } from "./chromium.mjs";
 
 const easyOpening = recordOf(2, "hatchling", "D2 D6 D3 D5 C3 E4 B3 E3 C3 F2");
-const longGame = recordOf(1, "forager", "D2 D6 D3 D5 D2 E5 C2 F4 D3 E4 E3 E5 E4 D5 E5 C4 E6 D5 C5 D3 "
-  + "A3 C3 B4 D3 B5 C3 C5 D3 D5 C3 E4 D3 E3 C3 D3 C4 E3 C3 D3 C4");
+const longGame = recordOf(1, "forager", "D2 D6 D3 D5 D2 E5 C2 F4 D3 E4 E3 E5 E4 D5 E5 C4 E6 D5 "
+  + "C5 D3 A3 C3 B4 D3 B5 C3 C5 D3 D5 C3 E4 D3 E3 C3 D3 C4 E3 C3 D3 C4");
 const blocked = recordOf(4, "forager", "D2 D6 D3 C5 E3 B4 F3 C5 E4 D5");
 
 // The least contrast that WCAG allows for words, and for marks.
@@ -111,7 +111,7 @@ const screens = [
   },
   { name: "a blocked snail", game: blocked, presses: [".rest"] },
   { name: "a refused pick", game: blocked, presses: ["[data-tile=A1]"] },
-  { name: "the skills", game: blocked, presses: [".skill-picker button"], within: "[role=listbox]" },
+  { name: "the skills", game: blocked, presses: ["[role=combobox]"], within: "[role=listbox]" },
   { name: "the rules", game: blocked, presses: ["header .ghost:not(.icon)"], within: "dialog" },
   { name: "a new game", game: blocked, presses: [newGame], within: "dialog" },
   { name: "a question", game: blocked, presses: [newGame, "dialog .primary"], within: "dialog" },
@@ -125,8 +125,8 @@ const screens = [
   },
 ];
 
-await withChromium(async openWindow => {
-  const tab = await openWindow();
+await withChromium(async openTab => {
+  const tab = await openTab();
   for (const scheme of ["light", "dark"]) {
     function expect(what, found, wanted) {
       if (String(found) === String(wanted)) return;
