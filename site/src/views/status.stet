@@ -26,7 +26,10 @@ fn advice() -> Text {
     none => {}
   }
 
-  if session.is_plan_cut { return "{session.planner.rival().label}'s move has cut your plan short." }
+  if session.is_plan_cut {
+    return "{session.planner.rival().label}'s move has cut your plan short."
+  }
+
   if session.is_computers_turn { return "Steel is thinking…" }
   is_blocked = plan.moves().has(plan.snail.tile)
   if plan.steps.is_empty() {
