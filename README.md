@@ -144,6 +144,15 @@ These hold for every position. The claims are in site/src/rules, apart from a fe
 - A saved game's tiles and seafloor number, and a saved plan's tiles, as they're read.
 - The indexes and sums that the compiler couldn't prove safe, mostly in the views and in dealing. One that failed would end that event, or blank that view.
 
+## Limits
+
+- The half-second pause holds only in the window that made the move.
+- A second tap about half a second after a dialog opens or closes acts on what's then under it, even "Drop both".
+- Turning points wait for a worker's script that stalls.
+- The letter keys don't work on a Russian layout.
+- If storage is forbidden, the notice covers Go on a phone until it's dismissed.
+- The turn labels round a shell are about 8 pixels on a phone or a tablet.
+
 ## The code
 
 | In site/src | What it has |
