@@ -1,7 +1,8 @@
 import test_tabs { css, wait }
 
+import ./games { record_of }
 import ./page {
-  advice, glowing, ground, label, open_game, open_record, plan_route, record_of, scores, take_step,
+  advice, glowing, ground, label, open_game, open_record, plan_route, scores, take_step,
 }
 
 with test_tabs

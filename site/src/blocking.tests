@@ -2,9 +2,12 @@
 import random
 import test_tabs { css, open_tab, wait }
 
+import ./games {
+  blocked_opening, blocked_position, cornering_opening, first_moves, friends_before_turn, long_game,
+  record_of,
+}
 import ./page {
-  advice, friendly_game, glowing, ground, label, long_game, open_record, plan_route, record_of,
-  saved_game, scores, take_step,
+  advice, glowing, ground, label, open_record, plan_route, saved_game, scores, take_step,
 }
 import ./rules/helpers { finished_record }
 import ./rules/opponent { Skill }
@@ -14,7 +17,7 @@ import ./rules/record { Record }
 with test_tabs
 
 test "a snail that's blocked by the vent and its rival can rest, and scores for it" {
-  tab = open_record(record_of(4, :forager, "D2 D6 D3 C5 E3 B4 F3 C5 E4 D5"))
+  tab = open_record(blocked_position())
   expect tab.texts(css(".brass .choice")) == ["hits the vent", "hits Steel", "hits the vent"]
   expect advice(tab) == "Brass, you're blocked, so rest where you are."
   expect glowing(tab) == ["E4"] and scores(tab) == ["3", "1"]
@@ -32,15 +35,13 @@ test "a snail that can move isn't offered a rest" {
   expect tab.count(css(".leg")) == 0
 }
 
-// The game between two people, before this turn of Brass's. It's blocked at A1 after turn 11.
-fn before_turn(turn: Int) -> Record { record_of(13, none, friendly_game[..6 * (turn - 1)]) }
-
 test "if a plan's only step ends blocked, the advice tells taking it from planning a rest" {
-  tab = open_record(before_turn(11))
+  tab = open_record(friends_before_turn(11))
   tab.click(ground("A1"))
   expect advice(tab) == `Pick A1 again to go there. "Blocked: rest here" plans a rest.`
   if each(false, true) { tab.click("Blocked: rest here") } else { tab.press("r") }
-  expect tab.texts(css(".result b")) == ["A1", "rest"] and saved_game(tab) == before_turn(11)
+  expect tab.texts(css(".result b")) == ["A1", "rest"]
+    and saved_game(tab) == friends_before_turn(11)
 
   tab.click("Back")
   tab.click(ground("A1"))
@@ -48,7 +49,7 @@ test "if a plan's only step ends blocked, the advice tells taking it from planni
 }
 
 test "if that step is itself a rest, the advice says that a second pick takes the rest" {
-  tab = open_record(before_turn(12))
+  tab = open_record(friends_before_turn(12))
   tab.click(ground("A1"))
   expect advice(tab) == `Pick A1 again to take the rest. "Blocked: rest here" plans another.`
   tab.click(ground("A1"))
@@ -56,16 +57,17 @@ test "if that step is itself a rest, the advice says that a second pick takes th
 }
 
 test "at the end of a longer plan, picking the tile only plans the rest" {
-  tab = open_record(before_turn(10))
+  tab = open_record(friends_before_turn(10))
   plan_route(tab, ["A2", "A1"])
   expect advice(tab) == "You'd be blocked there. Plan a rest, or take the first step."
   tab.click(ground("A1"))
-  expect tab.texts(css(".result b")) == ["A2", "A1", "rest"] and saved_game(tab) == before_turn(10)
+  expect tab.texts(css(".result b")) == ["A2", "A1", "rest"]
+    and saved_game(tab) == friends_before_turn(10)
 }
 
 test "that advice doesn't move the seafloor between the two picks" {
   set_time_limit(120s)
-  tab = open_record(before_turn(each(11, 12)))
+  tab = open_record(friends_before_turn(each(11, 12)))
   for (width, height) in [(360, 740), (820, 1180), (1280, 620)] {
     tab.resize(width, height)
     before = tab.bounding_box(ground("A1"))
@@ -115,10 +117,8 @@ test "a plan is cut short when the rival takes its next tile" {
   expect tab.count(css(".leg")) == 0 and not glowing(tab).has("C4")
 }
 
-const chase = "D2 D6 D3 D5 D2 E5 C2 F4 D3 E4 E3"
-
 test "Steel's tile can be planned while it thinks, and the plan stands if it leaves" {
-  tab = open_record(record_of(1, :forager, chase))
+  tab = open_record(record_of(1, :forager, first_moves(long_game, 11)))
   expect advice(tab) == "Steel is thinking…" and label(tab, ".snail.steel") == "Steel, at E4"
   expect glowing(tab) == ["E4", "F3"]
   plan_route(tab, ["E4"])
@@ -129,7 +129,7 @@ test "Steel's tile can be planned while it thinks, and the plan stands if it lea
 }
 
 test "a step that was planned while Steel thought is dropped if it lands there" {
-  tab = open_record(record_of(1, :forager, "{chase} E5 E4"))
+  tab = open_record(record_of(1, :forager, first_moves(long_game, 13)))
   plan_route(tab, ["D5"])
   expect tab.count(css(".leg")) == 1
   wait(1s)
@@ -139,13 +139,13 @@ test "a step that was planned while Steel thought is dropped if it lands there" 
 }
 
 test "the waiting snail's segments aren't shown as blocked by a mover that can leave" {
-  tab = open_record(record_of(1, each(none, some(Skill.forager)), chase))
+  tab = open_record(record_of(1, each(none, some(Skill.forager)), first_moves(long_game, 11)))
   expect tab.texts(css(".brass .choice")) == ["to F3", "hits the vent", "to E4"]
 }
 
 test "they are by one that must rest, whichever snail that is, in play and in the look back" {
   (record, panel, moves) = each(
-    (record_of(4, :forager, "D2 D6 D3 C5 E3 B4 F3 C5 E4 D5"), "steel", "to E5, hits Brass, to B3"),
+    (blocked_position(), "steel", "to E5, hits Brass, to B3"),
     (
       record_of(19, none, "E1 D6 E2 D5 E3 C5 E4 D6 E5 E6 F5"),
       "brass",
@@ -161,11 +161,8 @@ test "they are by one that must rest, whichever snail that is, in play and in th
   expect tab.texts(css(".{panel} .choice")).join(", ") == moves
 }
 
-// After B4, Steel must rest at B5.
-const cornering = "D2 D6 D3 D5 C3 C5 B3 B5"
-
 test "Steel's tile can't be planned while it thinks, if it must rest there" {
-  tab = open_record(record_of(25, :forager, cornering))
+  tab = open_record(record_of(25, :forager, cornering_opening))
   plan_route(tab, ["B4", "B4"])
   expect advice(tab) == "Steel is thinking…" and glowing(tab) == ["B3"]
   expect tab.texts(css(".brass .choice")) == ["to B3", "hits Steel", "off the edge"]
@@ -174,11 +171,11 @@ test "Steel's tile can't be planned while it thinks, if it must rest there" {
   tab.click(ground("B5"))
   expect tab.count(css(".leg")) == 0
   wait(1s)
-  expect saved_game(tab) == record_of(25, :forager, "{cornering} B4 B5")
+  expect saved_game(tab) == record_of(25, :forager, "{cornering_opening} B4 B5")
 }
 
 test "a snail that Steel's reply has just blocked is told to rest, and not that it can't" {
-  tab = open_record(record_of(4, :forager, "D2 D6 D3 C5 E3 B4 F3 C5 E4"))
+  tab = open_record(record_of(4, :forager, first_moves(blocked_opening, 9)))
   tab.press("r")
   expect advice(tab) == "A snail can only rest when it's blocked."
   wait(1s)
@@ -187,7 +184,7 @@ test "a snail that Steel's reply has just blocked is told to rest, and not that 
 
 test "whatever was refused while Steel thought, the advice after its reply is for the new position" {
   // Brass picks its own tile, or one that's out of reach, early, midway or late in the game.
-  record = record_of(1, :forager, long_game[..3 * each(1, 11, 37)])
+  record = record_of(1, :forager, first_moves(long_game, each(1, 11, 37)))
   tab = open_record(record)
   tab.click(ground(each(record.moves[record.moves.size - 1].name(), "G1")))
   expect tab.count(css(".prompt .warning")) == 1
@@ -197,7 +194,7 @@ test "whatever was refused while Steel thought, the advice after its reply is fo
 
 test "in a short window, a blocked snail's minerals and every control are in view" {
   set_time_limit(120s)
-  record = record_of(4, :forager, "D2 D6 D3 C5 E3 B4 F3 C5 E4 D5")
+  record = blocked_position()
   tab = open_record(record)
   tab.resize(1280, 620)
   minerals = tab.bounding_boxes(css(".brass .choice"))

@@ -3,10 +3,8 @@ import json
 import random
 import test_tabs { BrowserTab, css, open_tab, wait }
 
-import ./page {
-  advice, label, long_game, scores, open_game, open_record, plan_route, record_of, saved_game,
-  take_step,
-}
+import ./games { long_game, record_of }
+import ./page { advice, label, open_game, open_record, plan_route, saved_game, scores, take_step }
 import ./rules/opponent { Skill }
 
 with test_tabs

@@ -1,6 +1,7 @@
 import test_tabs { css, wait }
 
-import ./page { advice, label, open_game, open_record, record_of, scores }
+import ./games { blocked_position }
+import ./page { advice, label, open_game, open_record }
 
 with test_tabs
 
@@ -27,7 +28,7 @@ test "R plans a rest only for a snail that's blocked" {
   tab.press("r")
   expect advice(tab) == "A snail can only rest when it's blocked."
 
-  blocked = open_record(record_of(4, :forager, "D2 D6 D3 C5 E3 B4 F3 C5 E4 D5"))
+  blocked = open_record(blocked_position())
   blocked.press("r")
   expect blocked.is_visible("Rest at E4")
 }

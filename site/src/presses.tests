@@ -1,8 +1,9 @@
 // Page tests that a double click, or a key that's held down, does only what was meant.
 import test_tabs { BrowserTab, becomes_true, css, role, wait }
 
+import ./games { first_moves, long_game, record_of }
 import ./keys
-import ./page { long_game, open_game, open_record, plan_route, record_of, saved_game, take_step }
+import ./page { open_game, open_record, plan_route, saved_game, take_step }
 import ./rules/opponent { Skill }
 
 with test_tabs
@@ -24,7 +25,7 @@ test "a double click on the last Go doesn't erase the finished game" {
   finished.resize(390, 820)
   retry = finished.bounding_box("Retry this seafloor")
   finished.close()
-  tab = open_record(record_of(1, none, long_game[..3 * 39]))
+  tab = open_record(record_of(1, none, first_moves(long_game, 39)))
   tab.resize(390, (retry.y + retry.height / 2.0 + 34.0).to_int() else panic("it has a place"))
   plan_route(tab, ["C4"])
   tab.point_at(css(".go"), tab.bounding_box(css(".go")).width - 20.0, 18.0)
@@ -85,7 +86,7 @@ test "no key does more when it's held than when it's pressed" {
 test "for half a second after a move, no button in Go's part of the page can change the game" {
   // The move is in the middle of a game, or it's the last, by a person or by the computer.
   (skill, made) = each((none, 10), (none, 38), (some(Skill.forager), 38))
-  tab = open_record(record_of(1, skill, long_game[..3 * made]))
+  tab = open_record(record_of(1, skill, first_moves(long_game, made)))
   for _ in 0..if skill is none { 2 } else { 1 } {
     wait(1s)
     for key in ["s", "g"] { tab.press(key) }

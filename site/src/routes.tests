@@ -2,7 +2,8 @@
 import random
 import test_tabs { BrowserTab, css, open_tab, role, wait }
 
-import ./page { advice, label, long_game, open_record, plan_route, record_of }
+import ./games { cornering_opening, first_moves, long_game, record_of }
+import ./page { advice, label, open_record, plan_route }
 import ./rules/opponent { Skill }
 
 with test_tabs
@@ -11,7 +12,7 @@ const cut_by_steel = "Steel's move has cut your plan short."
 
 // Before Brass's turn 7. If it goes to E4, Steel takes D5.
 fn open_two_windows() -> List<BrowserTab> {
-  [open_record(record_of(1, :forager, long_game[..3 * 12])), open_tab("/")]
+  [open_record(record_of(1, :forager, first_moves(long_game, 12))), open_tab("/")]
 }
 
 // Waits for Steel's reply, and has this window make it, by starting the other's pause again.
@@ -57,7 +58,7 @@ test "the report goes from both windows once the player plans, or picks a skill,
 }
 
 test "a plan that leads to where Steel must rest is reported once it has rested" {
-  tabs = [open_record(record_of(25, :forager, "D2 D6 D3 D5 C3 C5 B3 B5")), open_tab("/")]
+  tabs = [open_record(record_of(25, :forager, cornering_opening)), open_tab("/")]
   plan_route(tabs[0], ["B4", "B5"])
   tabs[0].click("Go to B4")
   for tab in tabs {
@@ -69,13 +70,13 @@ test "a plan that leads to where Steel must rest is reported once it has rested"
 }
 
 test "a step that's saved just as another window takes its tile is reported too" {
-  tab = open_record(record_of(1, :forager, long_game[..3 * 14]))
+  tab = open_record(record_of(1, :forager, first_moves(long_game, 14)))
   tab.store(:local, "routes", `{"brass":[{"q":1,"r":0}]}`)
   expect advice(tab) == cut_by_steel
 }
 
 test "a saved route that never could be followed isn't blamed on a move" {
-  tab = open_record(record_of(1, :forager, long_game[..3 * each(0, 14)]))
+  tab = open_record(record_of(1, :forager, first_moves(long_game, each(0, 14))))
   tab.store(:local, "routes", `{"brass":[{"q":3,"r":-3}]}`)
   expect advice(tab) == "Brass, pick a glowing tile."
 }

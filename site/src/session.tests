@@ -1,8 +1,9 @@
 import test_tabs { css, open_blank_tab, open_tab, wait }
 
+import ./games { record_of }
 import ./page {
-  advice, glowing, label, open_game, open_record, open_saved, plan_route, record_of, saved_game,
-  scores, take_step,
+  advice, glowing, label, open_game, open_record, open_saved, plan_route, saved_game, scores,
+  take_step,
 }
 import ./rules/record { Record }
 

@@ -3,10 +3,8 @@ import json
 import random
 import test_tabs { BrowserTab, css, open_blank_tab, open_tab, role, wait }
 
-import ./page {
-  advice, easy_opening, label, long_game, open_record, open_saved, plan_route, record_of,
-  saved_game, scores, take_step,
-}
+import ./games { easy_opening, first_moves, long_game, record_of }
+import ./page { advice, label, open_record, open_saved, plan_route, saved_game, scores, take_step }
 import ./rules/opponent { Skill }
 import ./rules/record { Record }
 
@@ -258,7 +256,7 @@ test "a double click on a skill that lies over Go doesn't take a step" {
 
 test "an open list outlasts Steel's reply, unless that ends the game" {
   (made, options) = each((37, 3), (39, 0))
-  tab = open_record(record_of(1, :forager, long_game[..3 * made]))
+  tab = open_record(record_of(1, :forager, first_moves(long_game, made)))
   tab.click(picker)
   wait(1s)
   expect saved_game(tab)?.moves.size == made + 1 and tab.count(role(:option)) == options

@@ -2,21 +2,13 @@
 import json
 import test_tabs { BrowserTab, css, open_tab, wait }
 
-import ./page {
-  advice, better_game, easy_opening, long_game, open_record, plan_route, record_of, saved_game,
-  scores,
-}
+import ./games { easy_opening, first_game, record_of, try_after }
+import ./page { advice, open_record, plan_route, saved_game, scores }
 import ./rules/record { Record }
 
 with test_tabs
 
 const retry = "Retry this seafloor"
-
-fn first_game() -> Record { record_of(1, :forager, long_game) }
-
-fn try_of(moves: Str) -> Record {
-  Record { ..record_of(1, :forager, moves), first_game: first_game().moves }
-}
 
 // What the open question says, or nothing if none is open.
 fn question(tab: BrowserTab) -> Text { tab.texts(css("dialog")).join("") }
@@ -59,12 +51,12 @@ test "neither Retry nor Start asks at the end of a game" {
 }
 
 test "Retry asks before it drops a try's first game, until another tab goes back to that" {
-  tabs = [open_record(try_of(better_game)), open_tab("/")]
+  tabs = [open_record(try_after(40)), open_tab("/")]
   tabs[0].click(retry)
-  expect saved_game(tabs[0]) == try_of(better_game)
+  expect saved_game(tabs[0]) == try_after(40)
   expect question(tabs[0]).contains("Your first game would be lost")
   tabs[0].click("Keep both")
-  expect saved_game(tabs[0]) == try_of(better_game) and scores(tabs[0]) == ["11", "14"]
+  expect saved_game(tabs[0]) == try_after(40) and scores(tabs[0]) == ["11", "14"]
 
   tabs[0].click(retry)
   tabs[1].click("Back to the first game")
@@ -76,9 +68,9 @@ test "Retry asks before it drops a try's first game, until another tab goes back
 }
 
 test "Start asks in a try in which no move has been made" {
-  tab = open_record(try_of(""))
+  tab = open_record(try_after(0))
   ask_for(tab, 7, "Ancient")
-  expect saved_game(tab) == try_of("") and question(tab).contains("Your first game would be lost")
+  expect saved_game(tab) == try_after(0) and question(tab).contains("Your first game would be lost")
   tab.click("Drop both")
   expect saved_game(tab) == record_of(7, :ancient, "")
 }
@@ -87,7 +79,7 @@ test "a tab that missed a save asks about the game that's saved, and not the one
   tab = open_record(first_game())
   (newer, words, yes) = each(
     (record_of(1, :forager, "D2 D6"), "It isn't finished", "Drop the game"),
-    (try_of("D2 D6"), "Your first game would be lost", "Drop both"),
+    (try_after(2), "Your first game would be lost", "Drop both"),
   )
   tab.store(:local, "game", json.encode(newer), is_heard: false)
   tab.click(retry)
@@ -145,14 +137,14 @@ test "a double click on Retry doesn't answer the question that opens under it" {
   set_time_limit(120s)
 
   // The phone is made just so tall that "Drop both" appears under Retry.
-  tab = open_record(try_of(better_game))
+  tab = open_record(try_after(40))
   tab.resize(390, 1600)
   wait(1s)
   button = tab.bounding_box(retry)
   tab.resize(390, (2.0 * (button.y - 20.0)).to_int() else panic("it has a place"))
   tab.point_at(retry, button.width - 50.0, 16.0)
   tab.double_click(retry)
-  expect saved_game(tab) == try_of(better_game) and tab.is_visible("Drop both")
+  expect saved_game(tab) == try_after(40) and tab.is_visible("Drop both")
 
   // A press that comes later is meant.
   wait(1s)

@@ -3,9 +3,10 @@ import json
 import random
 import test_tabs { BrowserTab, css, open_tab, role, wait }
 
+import ./games { first_game, friendly_game, record_of, try_after }
 import ./page {
-  advice, better_game, friendly_game, label, long_game, no_turning_point, open_judged, open_record,
-  plan_route, record_of, saved_game, scores, take_step, turning_points,
+  advice, label, no_turning_point, open_judged, open_record, open_saved, plan_route, saved_game,
+  scores, take_step, turning_points,
 }
 import ./rules/record { Record }
 
@@ -13,14 +14,6 @@ with test_tabs
 
 const again = "Try again from here"
 const back = "Back to the first game"
-
-fn first_game() -> Record { record_of(1, :forager, long_game) }
-
-// A try of that game, after this many of the better game's moves.
-fn try_after(count: Int) -> Record {
-  record = record_of(1, :forager, better_game)
-  Record { ..record, moves: record.moves[..count], first_game: first_game().moves }
-}
 
 fn try_from(tab: BrowserTab, count: Int) {
   tab.type("Drag to look back", "{count}")
@@ -180,7 +173,7 @@ test "a try can be begun and left while storage is full" {
 
 test "a game that was saved before there were tries is a first game" {
   tiles = first_game().moves.map(tile => `{"q":` + "{tile.q}" + `,"r":` + "{tile.r}" + `}`)
-  tab = page.open_saved(`{"seed":1,"skill":"forager","moves":[` + tiles.join(",") + `]}`)
+  tab = open_saved(`{"seed":1,"skill":"forager","moves":[` + tiles.join(",") + `]}`)
   wait(1s)
   expect shows_first_ending(tab) and tab.count(css(".point")) == 1
 }

@@ -1,4 +1,4 @@
-import ../page { better_game, easy_opening, long_game, record_of }
+import ../games { easy_opening, first_game, first_moves, long_game, record_of, try_after }
 import ./helpers { at, finished_record }
 
 test "against the computer, neither player can take the other's turn" {
@@ -35,7 +35,7 @@ test "a try is offered in a finished game, wherever a person was to move" {
   offered = [
     record_of(1, :forager, long_game),
     record_of(1, none, long_game),
-    record_of(1, none, long_game[..3 * 39]),
+    record_of(1, none, first_moves(long_game, 39)),
   ].map(record => counts.filter(count => resume(record).offers_try(count)))
   expect offered[0] == List.filled_by(20, i => 2 * i)
   expect offered[1] == counts[..40] and offered[2].is_empty()
@@ -63,8 +63,8 @@ test "tries begin as the game stood, and leave the first game as it was" (
 }
 
 test "a game that's out of date can't begin a try, leave one or move in one" {
-  first = record_of(1, :forager, long_game)
-  finished = Record { ..record_of(1, :forager, better_game), first_game: first.moves }
+  first = first_game()
+  finished = try_after(40)
   begun = Record { ..finished, moves: first.moves[..12] }
   retried = Record { ..first, moves: first.moves[..12] }
   games = [first, finished, begun, Record { ..finished, moves: finished.moves[..14] }, retried]
@@ -103,7 +103,7 @@ test "no skill can be picked in a finished game, or between two people" {
 }
 
 test "a try's first game keeps its own skill" (picks: [Skill; 4]) {
-  first = record_of(1, :forager, long_game)
+  first = first_game()
   var saved: Record? = copy first
   for pair in picks.chunks(2) {
     expect resume(saved).begin_try(38, edit saved)

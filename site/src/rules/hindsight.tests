@@ -1,4 +1,4 @@
-import ../page { better_game, friendly_game, long_game, record_of }
+import ../games { better_game, first_moves, friendly_game, long_game, record_of }
 import ./game { Seed }
 import ./helpers { finished_record }
 
@@ -22,7 +22,7 @@ test "each person has three at most, costliest first, and the earlier first on a
 
 test "a game may have no turning point, and has none until it's finished" {
   expect listed(record_of(1, :forager, better_game), :brass).is_empty()
-  expect listed(record_of(1, :forager, long_game[..3 * 39]), :brass).is_empty()
+  expect listed(record_of(1, :forager, first_moves(long_game, 39)), :brass).is_empty()
 }
 
 test "a move that costs less than half a warm turn isn't one" {

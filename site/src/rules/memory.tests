@@ -1,4 +1,4 @@
-import ../page { friendly_game, long_game, record_of }
+import ../games { friendly_game, long_game, record_of }
 import ./game { Side }
 import ./helpers { finished_record }
 import ./mineral { Mineral }

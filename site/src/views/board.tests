@@ -1,6 +1,7 @@
 import test_tabs { BrowserTab, css, wait }
 
-import ../page { glowing, ground, open_game, open_record, plan_route, record_of }
+import ../games { record_of }
+import ../page { glowing, ground, open_game, open_record, plan_route }
 
 with test_tabs
 

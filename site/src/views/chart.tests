@@ -1,6 +1,7 @@
 import test_tabs { css }
 
-import ../page { friendly_game, long_game, open_judged, record_of }
+import ../games { friendly_game, long_game, record_of }
+import ../page { open_judged }
 
 with test_tabs
 

@@ -1,8 +1,7 @@
 import test_tabs { BrowserTab, css, wait }
 
-import ../page {
-  advice, glowing, ground, label, long_game, open_game, open_record, record_of, scores, take_step,
-}
+import ../games { first_moves, long_game, record_of }
+import ../page { advice, glowing, ground, label, open_game, open_record, scores, take_step }
 import ../rules/record { Record }
 
 with test_tabs
@@ -96,7 +95,7 @@ test "a retry starts the same seafloor afresh, even from a look back" {
 }
 
 test "near the end, the page says that a meal won't come round in time" {
-  tab = open_record(record_of(1, :forager, long_game[..3 * 32]))
+  tab = open_record(record_of(1, :forager, first_moves(long_game, 32)))
   tab.hover(ground("E3"))
   expect tab.texts(css(".meal-note p"))
     .join("")

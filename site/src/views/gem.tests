@@ -1,7 +1,8 @@
 // These read a mineral's movement off its drawing, and not off its label.
 import test_tabs { BrowserTab, css }
 
-import ../page { ground, label, open_game, open_record, plan_route, record_of }
+import ../games { first_moves, long_game, record_of }
+import ../page { ground, label, open_game, open_record, plan_route }
 import ../rules/game { Game, Side }
 import ../rules/tile { all_tiles }
 
@@ -39,9 +40,6 @@ fn angle_in(tab: BrowserTab, selector: Str, after: Str) -> Int? {
   rest.cut_text("deg").0.trim().to_int()
 }
 
-// Both shells have crawls and leaps by now.
-const opening = "D2 D6 D3 D5 D2 E5 C2 F4 D3 E4 E3 E5 E4 D5 E5 C4 E6 D5 C5 D3"
-
 test "every tile's mark is the movement of the mineral that lies there" {
   // A new seafloor has each of the twelve movements.
   tab = open_game()
@@ -54,7 +52,8 @@ test "every tile's mark is the movement of the mineral that lies there" {
 }
 
 test "every segment's mark is its movement, however far the shell has turned" {
-  record = record_of(1, :forager, opening)
+  // Both shells have crawls and leaps by now.
+  record = record_of(1, :forager, first_moves(long_game, 20))
   tab = open_record(record)
   for side in Side.all {
     segments = record.game_after(20).snail(side).shell.segments
@@ -73,7 +72,7 @@ test "every segment's mark is its movement, however far the shell has turned" {
 }
 
 test "a leap is drawn as one on its button, in the timeline and at the lip" {
-  tab = open_record(record_of(1, :forager, "{opening} A3 C3 B4 D3"))
+  tab = open_record(record_of(1, :forager, first_moves(long_game, 24)))
   for i, movement in ["crawl north-east", "leap north-west", "crawl east"] {
     expect drawn_in(tab, ".brass .choice:nth-child({i + 1})") == movement
     expect drawn_in(tab, "[data-turn='13'] .offer:nth-child({i + 1})") == movement
@@ -89,7 +88,7 @@ test "a leap is drawn as one on its button, in the timeline and at the lip" {
 }
 
 test "the meals that Steel weighed are drawn as what lay on their tiles" {
-  tab = open_record(record_of(1, :forager, opening))
+  tab = open_record(record_of(1, :forager, first_moves(long_game, 20)))
   meals = [1, 2, 3].map(place => drawn_in(tab, ".reasoning li:nth-child({place})"))
   expect meals == ["crawl south-west", "leap north-east", "crawl east"]
 }

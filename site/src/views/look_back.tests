@@ -1,6 +1,7 @@
 import test_tabs { BrowserTab, css }
 
-import ../page { advice, friendly_game, label, long_game, open_record, record_of }
+import ../games { first_moves, friendly_game, long_game, record_of }
+import ../page { advice, label, open_judged, open_record }
 
 with test_tabs
 
@@ -57,7 +58,9 @@ test "a rest is called a rest" {
 }
 
 test "nothing is explained during play" {
-  expect open_record(record_of(1, none, long_game[..3 * 39])).count(css(".commentary, .ring")) == 0
+  expect open_record(record_of(1, none, first_moves(long_game, 39)))
+      .count(css(".commentary, .ring"))
+    == 0
 }
 
 test "the buttons step one move at a time, and stop at each end" {
@@ -77,9 +80,7 @@ test "the buttons step one move at a time, and stop at each end" {
 
 test "in a short window the look back is all in view, and its buttons stay where they are" {
   set_time_limit(120s)
-  tab = page.open_judged(
-    each(record_of(1, :forager, long_game), record_of(13, none, friendly_game))
-  )
+  tab = open_judged(each(record_of(1, :forager, long_game), record_of(13, none, friendly_game)))
   tab.resize(1280, 620)
   button = tab.bounding_box("Next move")
   for count in [39, 13, 12, 11, 1, 0] {

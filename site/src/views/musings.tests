@@ -1,8 +1,7 @@
 import test_tabs { css }
 
-import ../page {
-  easy_opening, ground, label, long_game, open_game, open_record, plan_route, record_of, take_step,
-}
+import ../games { easy_opening, long_game, record_of }
+import ../page { ground, label, open_game, open_record, plan_route, take_step }
 import ../rules/opponent { Skill }
 
 with test_tabs

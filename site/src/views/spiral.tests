@@ -1,6 +1,7 @@
 import test_tabs { css }
 
-import ../page { label, long_game, open_game, open_record, plan_route, record_of }
+import ../games { blocked_position, long_game, record_of }
+import ../page { label, open_game, open_record, plan_route }
 
 with test_tabs
 
@@ -40,8 +41,7 @@ test "in a short window the turn labels are 10 pixels or more, and are clear of 
   set_time_limit(120s)
 
   // A shell is at its smallest above the button to rest, and in the look back.
-  record =
-    each(record_of(4, :forager, "D2 D6 D3 C5 E3 B4 F3 C5 E4 D5"), record_of(1, :forager, long_game))
+  record = each(blocked_position(), record_of(1, :forager, long_game))
   tab = open_record(record)
   if record.moves.size == 40 { tab.type("Drag to look back", "32") }
   for panel in [".panel.brass", ".panel.steel"] {

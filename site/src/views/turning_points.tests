@@ -1,10 +1,8 @@
 import json
 import test_tabs { css, wait }
 
-import ../page {
-  better_game, friendly_game, label, long_game, no_turning_point, open_judged, record_of, scores,
-  turning_points,
-}
+import ../games { better_game, first_moves, friendly_game, long_game, record_of }
+import ../page { advice, ground, label, no_turning_point, open_judged, scores, turning_points }
 
 with test_tabs
 
@@ -37,7 +35,7 @@ test "a game with no turning point says so" {
 }
 
 test "nothing is listed until the last move has been made" {
-  tab = open_judged(record_of(1, none, long_game[..3 * 39]))
+  tab = open_judged(record_of(1, none, first_moves(long_game, 39)))
   expect tab.count(css(".turning-points, .fork")) == 0
   for key in ["s", "g"] { tab.press(key) }
   wait(1s)
@@ -61,7 +59,7 @@ test "picking a turning point shows the position before it, both tiles and both 
   expect label(tab, ".fork.taken") == "E4, taken" and label(tab, ".fork.better") == "F3, better"
   for (kind, name) in [("taken", "E4"), ("better", "F3")] {
     expect tab.attribute(css(".fork.{kind}"), "transform")
-      == tab.attribute(page.ground(name), "transform")
+      == tab.attribute(ground(name), "transform")
   }
 
   expect tab.texts(css(".alternatives li"))
@@ -74,7 +72,7 @@ test "picking a turning point shows the position before it, both tiles and both 
 test "a late turning point's meals are said to be too late" {
   tab = open_judged(record_of(1, none, long_game))
   tab.click(css(".steel .point"))
-  expect page.advice(tab) == "Looking back, with Steel to move."
+  expect advice(tab) == "Looking back, with Steel to move."
   expect tab.texts(css(".alternatives li")).map(line => line.ends_with(", too late to come round"))
     == [true, true]
 }
