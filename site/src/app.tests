@@ -2,7 +2,7 @@ import test_tabs { css, wait }
 
 import ./games { record_of }
 import ./page {
-  advice, glowing, ground, label, open_game, open_record, plan_route, scores, take_step,
+  advice, glowing, ground, is_on_turn, label, open_game, open_record, plan_route, scores, take_step,
 }
 
 with test_tabs
@@ -76,7 +76,7 @@ test "a second click takes the step, the tile regrows, and Steel replies" {
   expect advice(tab) == "Steel is thinking…"
   wait(1s)
   expect label(tab, ".snail.steel") == "Steel, at D6"
-  expect tab.texts(css(".prompt b")) == ["Turn 2 of 20"]
+  expect is_on_turn(tab, 2)
 }
 
 test "a plan is kept from turn to turn, and a turn beside the vent scores" {

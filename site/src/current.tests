@@ -4,7 +4,9 @@ import random
 import test_tabs { BrowserTab, css, open_tab, wait }
 
 import ./games { long_game, record_of }
-import ./page { advice, label, open_game, open_record, plan_route, saved_game, scores, take_step }
+import ./page {
+  advice, is_on_turn, label, open_game, open_record, plan_route, saved_game, scores, take_step,
+}
 import ./rules/opponent { Skill }
 
 with test_tabs
@@ -26,7 +28,7 @@ test "two tabs that both wait for Steel get one reply" {
   plan_route(tabs[0], ["D2", "D2"])
   wait(5s)
   expect saved_game(tabs[0]) == record_of(1, :forager, "D2 D6")
-  for tab in tabs { expect tab.texts(css(".prompt b")) == ["Turn 2 of 20"] }
+  for tab in tabs { expect is_on_turn(tab, 2) }
 }
 
 test "a tab that missed a save catches up, and doesn't make its stale move" {
@@ -76,7 +78,7 @@ test "a new game can be played while storage is full, whether or not another was
   plan_route(tab, ["D2", "D3"])
   take_step(tab)
   take_step(tab)
-  expect tab.is_visible("Seafloor 2") and tab.texts(css(".prompt b")) == ["Turn 3 of 20"]
+  expect tab.is_visible("Seafloor 2") and is_on_turn(tab, 3)
 }
 
 // How many turns have been taken, and the steps that are planned.

@@ -3,7 +3,7 @@ import random
 import test_tabs { BrowserTab, css, open_tab, role, wait }
 
 import ./games { cornering_opening, first_moves, long_game, record_of }
-import ./page { advice, label, open_record, plan_route }
+import ./page { advice, label, open_record, pick_skill, plan_route }
 import ./rules/opponent { Skill }
 
 with test_tabs
@@ -48,11 +48,7 @@ test "the report goes from both windows once the player plans, or picks a skill,
   wait(1s)
   for tab in tabs { expect tab.texts(css(".prompt .warning")) == [cut_by_steel] }
   acting = tabs[each(0, 1)]
-  if each(false, true) {
-    for target in ["Steel's skill", role(:option, "Ancient")] { acting.click(target) }
-  } else {
-    acting.press("escape")
-  }
+  if each(false, true) { pick_skill(acting, "Ancient") } else { acting.press("escape") }
 
   for tab in tabs { expect advice(tab) == "Brass, pick a glowing tile." }
 }

@@ -2,8 +2,8 @@ import test_tabs { css, open_blank_tab, open_tab, wait }
 
 import ./games { record_of }
 import ./page {
-  advice, glowing, label, open_game, open_record, open_saved, plan_route, saved_game, scores,
-  take_step,
+  advice, glowing, is_on_turn, label, open_game, open_record, open_saved, plan_route, saved_game,
+  scores, take_step,
 }
 import ./rules/record { Record }
 
@@ -61,7 +61,7 @@ test "a damaged or illegal save gives a new game" {
     )
   )
   expect label(tab, ".snail.brass") == "Brass, at D1"
-  expect tab.texts(css(".prompt b")) == ["Turn 1 of 20"]
+  expect is_on_turn(tab, 1)
 }
 
 test "the game goes on when it can't be saved" {
@@ -124,7 +124,7 @@ test "with a friend, nobody replies for Steel, and the page plans from Steel's s
   plan_route(tab, ["D2", "D2"])
   wait(5s)
   expect label(tab, ".snail.steel") == "Steel, at D7"
-  expect tab.texts(css(".prompt b")) == ["Turn 1 of 20"]
+  expect is_on_turn(tab, 1)
   expect tab.texts(css(".when")).first() == "Turn 1"
 
   tab.click(css("[data-turn='1'] .offer:nth-child(2)"))
@@ -146,7 +146,7 @@ test "a turn can be played with the sound on, and muting is remembered" {
   tab = open_tab("/")
   plan_route(tab, ["D2"])
   take_step(tab)
-  expect tab.texts(css(".prompt b")) == ["Turn 2 of 20"]
+  expect is_on_turn(tab, 2)
   tab.click("Mute")
   tab.reload()
   tab.click("Unmute")

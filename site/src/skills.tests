@@ -4,7 +4,10 @@ import random
 import test_tabs { BrowserTab, css, open_blank_tab, open_tab, role, wait }
 
 import ./games { easy_opening, first_moves, long_game, record_of }
-import ./page { advice, label, open_record, open_saved, plan_route, saved_game, scores, take_step }
+import ./page {
+  advice, is_on_turn, label, open_on_phone, open_record, open_saved, pick_skill, plan_route,
+  saved_game, scores, take_step,
+}
 import ./rules/opponent { Skill }
 import ./rules/record { Record }
 
@@ -16,26 +19,7 @@ fn easy_game(skill: Skill, later_moves: Str = "") -> Record {
   record_of(2, skill, "{easy_opening} {later_moves}")
 }
 
-fn pick(tab: BrowserTab, name: Str) {
-  tab.click(picker)
-  tab.click(role(:option, name))
-}
-
 fn names(tab: BrowserTab, name: Str) -> Bool { tab.texts(css(".steel h2")) == ["Steel {name}"] }
-
-fn is_on_turn(tab: BrowserTab, turn: Int) -> Bool {
-  tab.texts(css(".prompt b")) == ["Turn {turn} of 20"]
-}
-
-fn open_on_phone(record: Record, height: Int) -> BrowserTab {
-  tab = open_blank_tab()
-  tab.add_touch_screen()
-  tab.resize(390, height)
-  tab.store(:local, "game", json.encode(record))
-  tab.store(:local, "sound", "false")
-  tab.visit("/")
-  tab
-}
 
 test "an older save opens at its skill, and Steel replies at the one that was picked last" {
   (picks, answer) =
@@ -43,7 +27,7 @@ test "an older save opens at its skill, and Steel replies at the one that was pi
   moves = json.encode(easy_game(:hatchling).moves)
   tab = open_saved(`{"seed":2,"skill":"hatchling","moves":` + moves + `}`)
   expect names(tab, "Hatchling")
-  for name in picks.words() { pick(tab, name) }
+  for name in picks.words() { pick_skill(tab, name) }
   plan_route(tab, ["D3"])
   take_step(tab)
   expect label(tab, ".snail.steel") == "Steel, at {answer}"
@@ -74,7 +58,7 @@ test "a pick while Steel is thinking gets one reply, at the new skill" {
   plan_route(tabs[0], ["D3", "D3"])
   wait(800ms)
   expect advice(tabs[picking]) == "Steel is thinking…"
-  pick(tabs[picking], "Forager")
+  pick_skill(tabs[picking], "Forager")
   expect saved_game(tabs[0]) == easy_game(:forager, "D3")
   wait(5s)
   expect saved_game(tabs[0]) == easy_game(:forager, "D3 E3")
@@ -86,7 +70,7 @@ test "a pick while Steel is thinking gets one reply, at the new skill" {
 test "the skill that was picked plays to the end, is named there, and is Retry's" {
   set_time_limit(120s)
   tab = open_record(easy_game(:hatchling))
-  pick(tab, "Ancient")
+  pick_skill(tab, "Ancient")
   replies = "F1 D3 E3 C4 D5 C5 B5 D5 E5 E3 D3 E3 D3 E3 C4".words().list()
   for i, name in "D3 C3 A1 C3 D3 F3 E3 E4 E6 D7 D6 D5 E4 C3 D3".words().list() {
     plan_route(tab, [name])
@@ -127,7 +111,7 @@ test "a pick is saved on a first visit, or over a save that's damaged or illegal
   )
   tab.visit("/")
   seafloor = tab.texts(css(".seed"))
-  pick(tab, "Ancient")
+  pick_skill(tab, "Ancient")
   tab.reload()
   expect names(tab, "Ancient") and tab.texts(css(".seed")) == seafloor
 }
@@ -135,7 +119,7 @@ test "a pick is saved on a first visit, or over a save that's damaged or illegal
 test "a pick holds while storage is full" {
   tab = open_record(easy_game(:hatchling, "D3"))
   tab.set_storage_full(true)
-  pick(tab, "Forager")
+  pick_skill(tab, "Forager")
   wait(1s)
   expect names(tab, "Forager") and label(tab, ".snail.steel") == "Steel, at E3"
 }
@@ -157,7 +141,7 @@ test "a tab that missed a save can't change it by a pick, and catches up" {
     record_of(2, none, "D2"),
   )
   tab.store(:local, "game", json.encode(newer), is_heard: false)
-  pick(tab, "Ancient")
+  pick_skill(tab, "Ancient")
   expect saved_game(tab) == newer and tab.count(css(".pips .taken")) == newer.moves.size
   expect names(tab, newer.skill?.label else "Second player")
 }
@@ -167,7 +151,7 @@ test "a pick in a try, even an older one, leaves the first game its own opponent
   tab = open_saved(
     `{"seed":1,"skill":"forager","moves":[],"first_game":` + json.encode(first.moves) + `}`
   )
-  for name in ["Hatchling", "Ancient"] { pick(tab, name) }
+  for name in ["Hatchling", "Ancient"] { pick_skill(tab, name) }
   tab.reload()
   expect names(tab, "Ancient") and tab.is_visible("A try")
   for button in ["Back to the first game", "Drop the try"] { tab.click(button) }
@@ -183,7 +167,7 @@ test "whatever two tabs do, no pick makes a move, and each reply is that of the 
     before = saved_game(tab) else panic("a game is saved")
     if rng.below(3) == 0 {
       skill = Skill.all[rng.below(3)]
-      pick(tab, skill.label)
+      pick_skill(tab, skill.label)
       expect saved_game(tab) == Record { ..before, skill }
     } else if before.moves.size % 2 == 0 {
       for button in ["Suggest", css(".go")] {
@@ -227,7 +211,7 @@ test "the game's keys do nothing in the open list, and work again after a pick" 
   for key in ["1", "2", "3", "r", "g", "s", "backspace", "escape"] { tab.press(key) }
   expect saved_game(tab) == easy_game(:hatchling) and tab.count(css(".leg")) == 2
 
-  pick(tab, "Forager")
+  pick_skill(tab, "Forager")
   for (key, steps) in [("backspace", 1), ("s", 8), ("g", 7), ("escape", 0)] {
     tab.press(key)
     expect tab.count(css(".leg")) == steps and tab.count(role(:option)) == 0

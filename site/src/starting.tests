@@ -3,7 +3,7 @@ import json
 import test_tabs { BrowserTab, css, open_tab, wait }
 
 import ./games { easy_opening, first_game, record_of, try_after }
-import ./page { advice, open_record, plan_route, saved_game, scores }
+import ./page { advice, is_on_turn, open_record, plan_route, saved_game, scores }
 import ./rules/record { Record }
 
 with test_tabs
@@ -30,7 +30,7 @@ test "Enter three times on New game keeps an unfinished game, which goes only on
   tab.press("enter")
   expect question(tab) == "" and tab.is_focused("New game")
   for _ in 0..2 {
-    expect saved_game(tab) == unfinished and tab.texts(css(".prompt b")) == ["Turn 6 of 20"]
+    expect saved_game(tab) == unfinished and is_on_turn(tab, 6)
     expect tab.texts(css(".result b")) == ["D3"]
     tab.reload()
   }
@@ -38,7 +38,7 @@ test "Enter three times on New game keeps an unfinished game, which goes only on
   ask_for(tab, 7, "Ancient")
   tab.click("Drop the game")
   expect saved_game(tab) == record_of(7, :ancient, "") and tab.count(css(".leg")) == 0
-  expect tab.texts(css(".prompt b")) == ["Turn 1 of 20"]
+  expect is_on_turn(tab, 1)
 
   ask_for(tab, 8, "Forager")
   expect saved_game(tab) == record_of(8, :forager, "") and question(tab) == ""
@@ -113,12 +113,12 @@ test "moves that couldn't be saved are asked about too" {
   plan_route(tab, ["D2", "D2"])
   wait(1s)
   for answer in ["Keep playing", "Drop the game"] {
-    expect tab.texts(css(".prompt b")) == ["Turn 2 of 20"]
+    expect is_on_turn(tab, 2)
     ask_for(tab, 7, "Ancient")
     tab.click(answer)
   }
 
-  expect tab.is_visible("Seafloor 7") and tab.texts(css(".prompt b")) == ["Turn 1 of 20"]
+  expect tab.is_visible("Seafloor 7") and is_on_turn(tab, 1)
 }
 
 test "both people's plans outlast a no, by button or by Escape" {

@@ -5,8 +5,8 @@ import test_tabs { BrowserTab, css, open_tab, role, wait }
 
 import ./games { first_game, friendly_game, record_of, try_after }
 import ./page {
-  advice, label, no_turning_point, open_judged, open_record, open_saved, plan_route, saved_game,
-  scores, take_step, turning_points,
+  advice, is_on_turn, label, no_turning_point, open_judged, open_record, open_saved, plan_route,
+  saved_game, scores, take_step, turning_points,
 }
 import ./rules/record { Record }
 
@@ -21,7 +21,7 @@ fn try_from(tab: BrowserTab, count: Int) {
 }
 
 fn shows_try_on(tab: BrowserTab, turn: Int) -> Bool {
-  tab.is_visible("A try") and tab.texts(css(".prompt b")) == ["Turn {turn} of 20"]
+  tab.is_visible("A try") and is_on_turn(tab, turn)
 }
 
 fn shows_first_ending(tab: BrowserTab) -> Bool {
