@@ -1,6 +1,6 @@
 import test_tabs { css, wait }
 
-import ./games { record_of }
+import ./games { blocked_position, record_of }
 import ./page {
   advice, glowing, ground, is_on_turn, label, open_game, open_record, plan_route, scores, take_step,
 }
@@ -123,6 +123,24 @@ test "the page fits a phone, a tablet and a laptop, with Go in reach" {
   go = tab.bounding_box(css(".go"))
   expect go.x >= 0.0 and go.y + go.height <= F64(height)
   expect not go.overlaps(tab.bounding_box(css(".board")))
+}
+
+test "in a short window, a blocked snail's minerals and every control are in view" {
+  set_time_limit(120s)
+  record = blocked_position()
+  tab = open_record(record)
+  tab.resize(1280, 620)
+  minerals = tab.bounding_boxes(css(".brass .choice"))
+  rest = tab.bounding_box("Blocked: rest here")
+  expect minerals.size == 3 and not minerals.any(box => box.overlaps(rest))
+
+  controls = ["Steel's skill", css(".timeline"), "Back", "Clear", "Suggest"].map(
+    name => tab.bounding_box(name)
+  )
+  for box in minerals + controls + [rest] { expect box.y >= 0.0 and box.y + box.height <= 620.0 }
+
+  tab.click("Suggest")
+  expect tab.bounding_box(css(".page")).height <= 620.0
 }
 
 test "a phone shows both real scores beside the seafloor" {

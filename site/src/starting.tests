@@ -107,7 +107,7 @@ test "a game can be dropped while Steel thinks, whether or not it replies first"
   expect saved_game(tab) == record_of(7, :ancient, "")
 }
 
-test "moves that couldn't be saved are asked about too" {
+test "Start asks before it drops moves that couldn't be saved" {
   tab = open_record(record_of(1, :forager, ""))
   tab.set_storage_full(true)
   plan_route(tab, ["D2", "D2"])

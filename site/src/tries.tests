@@ -136,7 +136,7 @@ test "a tab that missed newer moves can't erase them, or their plan, by beginnin
   expect saved_game(tab) == try_after(14) and shows_try_on(tab, 8) and tab.is_visible("Go to E4")
 }
 
-test "nor can it by leaving one" {
+test "a tab that missed newer moves can't erase them by leaving a try" {
   made = each(12, 40)
   tab = open_record(try_after(made))
   tab.store(:local, "game", json.encode(try_after(14)), is_heard: false)
@@ -145,7 +145,7 @@ test "nor can it by leaving one" {
   expect saved_game(tab) == try_after(14) and shows_try_on(tab, 8)
 }
 
-test "the question is withdrawn when another tab plays on" {
+test "the question about dropping a try is withdrawn when another tab plays on" {
   tab = open_record(try_after(12))
   tab.click(back)
   expect tab.is_visible("Drop the try")

@@ -13,7 +13,7 @@ test "a person's costly move is listed, and the computer's isn't" {
   expect listed(Record { ..record, skill: none }, :steel) == ["17 C3 E2 100"]
 }
 
-test "each person has three at most, costliest first, and the earlier first on a tie" {
+test "a person has three turning points at most, costliest first, and the earlier first on a tie" {
   record = record_of(13, none, friendly_game)
   expect listed(record, :brass) == ["10 A2 B3 220", "7 D7 C5 200", "6 D6 E5 90"]
   expect judge(record, 16).cost == 50
@@ -25,13 +25,13 @@ test "a game may have no turning point, and has none until it's finished" {
   expect listed(record_of(1, :forager, first_moves(long_game, 39)), :brass).is_empty()
 }
 
-test "a move that costs less than half a warm turn isn't one" {
+test "a move that costs less than half a warm turn isn't a turning point" {
   tile = Tile { q: 1, r: 0 }
   judgments = [40, 50].map(cost => Judgment { moves_before: cost, taken: tile, better: tile, cost })
   expect costliest(judgments).map(point => point.cost) == [50]
 }
 
-test "they match a plain reading of the rule" {
+test "turning points match a plain reading of the rule" {
   set_time_limit(120s)
   seed: Seed = each(2, 77, 4051)
   record = finished_record(seed, [u8.wrap(seed), 1, 5, 0, 2, 3, 4])

@@ -27,7 +27,7 @@ test "a meal is used, or never used, or too late" {
     == [:used([7, 8, 9]), :unused, :used([20]), :too_late]
 }
 
-test "they match a diary that's kept as the game is played" (seed: Seed, picks: List<u8>) {
+test "sources and fates match a diary that's kept during play" (seed: Seed, picks: List<u8>) {
   record = finished_record(seed, picks)
   for side in Side.all {
     var played = Game(seed), meals = List<Mineral>(), uses = List.filled(20, List<Int>())

@@ -62,7 +62,7 @@ test "a suggestion keeps the steps that were already planned" {
   expect plan.route()[..2] == [at(-2, 0), at(-1, 0)] and plan.steps.size == horizon
 }
 
-test "the rival doesn't block a side that has to wait for it to move" {
+test "a mover that can leave its tile doesn't block the side that's waiting" {
   // Brass is to move, so it may have left D5 by the time that Steel gets there.
   position = Game.set_up(
     Seafloor.covered_in(crawl(:east)),

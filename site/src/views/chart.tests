@@ -22,7 +22,7 @@ test "a turning point is flagged at its turn and its snail's score" {
   expect place.map(text => text.replace("%", "").to_float()) == [some(35.0), some(75.0)]
 }
 
-test "no label covers another, and the lines aren't flat" {
+test "none of the chart's labels covers another, and its lines aren't flat" {
   set_time_limit(120s)
   tab = open_judged(record_of(13, none, friendly_game))
   expect tab.texts(css(".flag.brass")) == ["10", "7", "6"]

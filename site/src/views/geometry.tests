@@ -45,7 +45,7 @@ test "a route's numbers are clear of each other and of the names" (
   expect_readable(steps)
 }
 
-test "so are those of eight rests, or of four trips there and back" {
+test "the numbers of eight rests, or of four trips there and back, can all be read" {
   for start in all_tiles {
     ends = Heading.all.filter_map(heading => Mineral { heading }.leads_from(start))
     for end in ends + [start] {

@@ -57,7 +57,7 @@ test "a rest is called a rest" {
   expect tab.count(css(".ring")) == 0
 }
 
-test "nothing is explained during play" {
+test "no move is explained during play" {
   expect open_record(record_of(1, none, first_moves(long_game, 39)))
       .count(css(".commentary, .ring"))
     == 0

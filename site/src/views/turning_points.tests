@@ -34,7 +34,7 @@ test "a game with no turning point says so" {
   expect turning_points(tab, "brass") == [no_turning_point]
 }
 
-test "nothing is listed until the last move has been made" {
+test "no turning point is listed until the last move has been made" {
   tab = open_judged(record_of(1, none, first_moves(long_game, 39)))
   expect tab.count(css(".turning-points, .fork")) == 0
   for key in ["s", "g"] { tab.press(key) }

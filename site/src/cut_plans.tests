@@ -1,9 +1,9 @@
-// Page tests that every window says when a move has cut a plan short.
+// Page tests of a move that cuts a plan short, and that every window then says so.
 import random
 import test_tabs { BrowserTab, css, open_tab, role, wait }
 
 import ./games { cornering_opening, first_moves, long_game, record_of }
-import ./page { advice, label, open_record, pick_skill, plan_route }
+import ./page { advice, glowing, label, open_record, pick_skill, plan_route, take_step }
 import ./rules/opponent { Skill }
 
 with test_tabs
@@ -22,6 +22,25 @@ fn reply_in(tabs: [BrowserTab], replying: Int) {
   wait(1s)
 }
 
+test "a plan is cut short when the rival takes its next tile" {
+  tab = open_record(record_of(1, none, "D2 D6 D3 D5 C2 D6 B2 E5 C3 D5"))
+  plan_route(tab, ["B3", "C4"])
+  take_step(tab)
+  plan_route(tab, ["C4", "C4"])
+  expect advice(tab) == cut_by_steel
+  expect tab.count(css(".leg")) == 0 and not glowing(tab).has("C4")
+}
+
+test "a step that was planned while Steel thought is dropped if it lands there" {
+  tab = open_record(record_of(1, :forager, first_moves(long_game, 13)))
+  plan_route(tab, ["D5"])
+  expect tab.count(css(".leg")) == 1
+  wait(1s)
+  expect label(tab, ".snail.steel") == "Steel, at D5"
+  expect advice(tab) == cut_by_steel
+  expect tab.count(css(".leg")) == 0 and glowing(tab) == ["E5"]
+}
+
 test "both windows say that Steel has cut the plan, whichever made the reply" {
   tabs = open_two_windows()
   plan_route(tabs[0], ["E4", "D5"])
@@ -33,7 +52,7 @@ test "both windows say that Steel has cut the plan, whichever made the reply" {
   }
 }
 
-test "neither says so if nothing was cut" {
+test "neither window reports a cut if Steel's reply cut nothing" {
   tabs = open_two_windows()
   plan_route(tabs[0], ["E4"])
   tabs[0].click("Go to E4")
@@ -41,7 +60,7 @@ test "neither says so if nothing was cut" {
   for tab in tabs { expect advice(tab) == "Brass, pick a glowing tile." }
 }
 
-test "the report goes from both windows once the player plans, or picks a skill, in either" {
+test "the report of a cut leaves both windows once the player plans, or picks a skill, in either" {
   tabs = open_two_windows()
   plan_route(tabs[0], ["E4", "D5"])
   tabs[0].click("Go to E4")
@@ -65,7 +84,7 @@ test "a plan that leads to where Steel must rest is reported once it has rested"
   for tab in tabs { expect advice(tab) == cut_by_steel }
 }
 
-test "a step that's saved just as another window takes its tile is reported too" {
+test "a step that's saved just as another window takes its tile is reported as cut" {
   tab = open_record(record_of(1, :forager, first_moves(long_game, 14)))
   tab.store(:local, "routes", `{"brass":[{"q":1,"r":0}]}`)
   expect advice(tab) == cut_by_steel
@@ -77,7 +96,7 @@ test "a saved route that never could be followed isn't blamed on a move" {
   expect advice(tab) == "Brass, pick a glowing tile."
 }
 
-test "whoever moves, and in whichever window, they all report just the plans that lose a step" {
+test "whoever moves, and in whichever window, every window reports just the plans that lose a step" {
   set_time_limit(240s)
   (seed, skill) = each((1, some(Skill.forager)), (4, some(Skill.hatchling)), (1, none))
   var rng = random.new(seed), cuts = 0, whole_plans = 0
