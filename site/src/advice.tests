@@ -2,13 +2,51 @@
 import random
 import test_tabs { css, open_tab, wait }
 
-import ./games { blocked_opening, first_moves, friends_before_turn, long_game, record_of }
-import ./page { advice, ground, label, open_record, plan_route, saved_game }
+import ./games {
+  blocked_opening, blocked_position, easy_opening, first_moves, friends_before_turn, long_game,
+  record_of,
+}
+import ./page {
+  advice, glowing, ground, label, open_game, open_record, pick_skill, plan_route, saved_game,
+  scores,
+}
 import ./rules/helpers { finished_record }
 import ./rules/plan { Plan }
 import ./rules/record { Record }
 
 with test_tabs
+
+const plan_is_full = "That's as far as you can plan. Take the first step when you like."
+
+test "a plan of eight steps is said to be full, and takes no ninth until one is dropped" {
+  tab = open_game()
+  tab.click("Suggest")
+  expect advice(tab) == plan_is_full and glowing(tab).is_empty() and tab.is_disabled("Suggest")
+  full = tab.screen()
+  tab.click(ground("G1"))
+  expect tab.screen() == full
+
+  tab.click("Back")
+  expect glowing(tab) == ["D5", "E5"] and advice(tab) == "Plan further, or take the first step."
+}
+
+test "on the last turn one step fills the plan, and a second pick still takes it" {
+  tab = open_record(record_of(1, :forager, first_moves(long_game, 38)))
+  tab.click(ground("D3"))
+  expect advice(tab) == plan_is_full
+  tab.click(ground("D3"))
+  expect saved_game(tab) == record_of(1, :forager, first_moves(long_game, 39))
+}
+
+test "a planned rest that doesn't end blocked gets the advice for an ordinary step" {
+  tab = open_record(blocked_position())
+  tab.click(ground("E4"))
+  expect tab.texts(css(".go")) == ["Rest at E4"] and glowing(tab) == ["D5", "G4"]
+  expect not tab.is_visible("Blocked: rest here")
+  expect advice(tab) == "Pick E4 again to go there, or plan further."
+  tab.click(ground("E4"))
+  expect scores(tab) == ["4", "1"]
+}
 
 test "if a plan's only step ends blocked, the advice tells taking it from planning a rest" {
   tab = open_record(friends_before_turn(11))
@@ -99,4 +137,12 @@ test "whatever was refused while Steel thought, the advice after its reply is fo
   expect tab.count(css(".prompt .warning")) == 1
   wait(1s)
   expect advice(tab) == advice(open_tab("/"))
+}
+
+test "picking a skill drops the reason for a refused pick, and keeps the plan" {
+  tab = open_record(record_of(2, :hatchling, easy_opening))
+  plan_route(tab, ["D3", "G1"])
+  expect advice(tab) == "No marked segment can take you to G1."
+  pick_skill(tab, "Forager")
+  expect advice(tab) == "Pick D3 again to go there, or plan further."
 }

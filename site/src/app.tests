@@ -7,6 +7,24 @@ import ./page {
 
 with test_tabs
 
+test "the example of play in README.md runs as shown" {
+  tab = open_record(record_of(2, :hatchling, ""))
+  for button in ["New game", "Forager"] { tab.click(button) }
+  tab.type("Seafloor", "1")
+  tab.click("Start")
+  plan_route(tab, ["D2", "D3"])
+  expect tab.texts(css(".brass .meal-note p"))
+    == ["You'd graze sulfur, and could crawl east on turns 7–9."]
+  for (button, reply) in [("Go to D2", "D6"), ("Go to D3", "D5")] {
+    tab.click(button)
+    wait(1s)
+    expect label(tab, ".snail.steel") == "Steel, at {reply}"
+  }
+
+  expect is_on_turn(tab, 3) and scores(tab) == ["1", "1"]
+  expect advice(tab) == "Brass, pick a glowing tile."
+}
+
 test "the seafloor has 36 tiles, and a snail in each of two corners" {
   tab = open_game()
   expect tab.count(css(".tile")) == 36

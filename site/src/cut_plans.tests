@@ -3,7 +3,7 @@ import random
 import test_tabs { BrowserTab, css, open_tab, role, wait }
 
 import ./games { cornering_opening, first_moves, long_game, record_of }
-import ./page { advice, glowing, label, open_record, pick_skill, plan_route, take_step }
+import ./page { advice, glowing, label, open_record, pick_skill, plan_route, saved_game, take_step }
 import ./rules/opponent { Skill }
 
 with test_tabs
@@ -39,6 +39,18 @@ test "a step that was planned while Steel thought is dropped if it lands there" 
   expect label(tab, ".snail.steel") == "Steel, at D5"
   expect advice(tab) == cut_by_steel
   expect tab.count(css(".leg")) == 0 and glowing(tab) == ["E5"]
+}
+
+test "a plan loses just the step that needed what Steel has grazed, and a reload still says so" {
+  tab = open_record(record_of(1, :forager, first_moves(long_game, 8)))
+  tab.click("Suggest")
+  expect tab.texts(css(".result b")).join(" ") == "D3 E3 E4 D5 B3 C4 D5 D3"
+  take_step(tab)
+  for _ in 0..2 {
+    expect label(tab, ".snail.steel") == "Steel, at E4" and advice(tab) == cut_by_steel
+    expect tab.texts(css(".result b")).join(" ") == "E3 E4 D5 B3 C4 D5"
+    tab.reload()
+  }
 }
 
 test "both windows say that Steel has cut the plan, whichever made the reply" {
@@ -82,6 +94,16 @@ test "a plan that leads to where Steel must rest is reported once it has rested"
 
   reply_in(tabs, each(0, 1))
   for tab in tabs { expect advice(tab) == cut_by_steel }
+}
+
+test "no cut is reported if the player has planned anew before Steel rests" {
+  tab = open_record(record_of(25, :forager, cornering_opening))
+  plan_route(tab, ["B4", "B5"])
+  tab.click("Go to B4")
+  plan_route(tab, ["B3"])
+  wait(1s)
+  expect saved_game(tab) == record_of(25, :forager, "{cornering_opening} B4 B5")
+  expect tab.texts(css(".result b")) == ["B3"] and tab.count(css(".prompt .warning")) == 0
 }
 
 test "a step that's saved just as another window takes its tile is reported as cut" {

@@ -1,9 +1,9 @@
 // Page tests that a double click, or a key that's held down, does only what was meant.
 import test_tabs { BrowserTab, becomes_true, css, role, wait }
 
-import ./games { first_moves, long_game, record_of }
+import ./games { easy_opening, first_game, first_moves, long_game, record_of, try_after }
 import ./keys
-import ./page { open_game, open_record, plan_route, saved_game, take_step }
+import ./page { ground, open_game, open_record, pick_skill, plan_route, saved_game, take_step }
 import ./rules/opponent { Skill }
 
 with test_tabs
@@ -98,5 +98,81 @@ test "for half a second after a move, no button in Go's part of the page can cha
   for name in tab.texts(css(".desk button")) {
     if not name.is_empty() and tab.is_enabled(name) { tab.click(name) }
     expect saved_game(tab) == played and tab.count(role(:dialog)) == 0
+  }
+}
+
+test "for half a second after a move, the other person can plan a step but not take it" {
+  tab = open_record(record_of(13, none, ""))
+  plan_route(tab, ["D2", "D2"])
+  wait(450ms)
+  plan_route(tab, ["D6", "D6"])
+  expect tab.is_visible("Go to D6") and saved_game(tab) == record_of(13, none, "D2")
+  wait(100ms)
+  plan_route(tab, ["D6"])
+  expect saved_game(tab) == record_of(13, none, "D2 D6")
+}
+
+// Clicks where this element is, whether or not it's taking clicks.
+fn click_over(tab: BrowserTab, target: Str) {
+  box = tab.bounding_box(target)
+  tab.point_at(css(".page"), box.x + box.width / 2.0, box.y + box.height / 2.0)
+  tab.pointer_down()
+  tab.pointer_up()
+}
+
+test "for half a second after a try begins, a key can plan but a click can't" {
+  set_time_limit(120s)
+  tab = open_record(first_game())
+  tab.resize(1280, 800)
+  tab.type("Drag to look back", "12")
+  tab.click("Try again from here")
+  wait(450ms)
+  click_over(tab, ground("F3"))
+  expect tab.count(css(".leg")) == 0
+  tab.press("1")
+  expect tab.texts(css(".result b")) == ["F3"]
+  wait(100ms)
+  click_over(tab, ground("F3"))
+  expect saved_game(tab) == try_after(13)
+}
+
+test "on a wide screen, Go takes a step straight after a skill is picked" {
+  set_time_limit(120s)
+  tab = open_record(record_of(2, :hatchling, easy_opening))
+  tab.resize(1280, 800)
+  plan_route(tab, ["D3"])
+  pick_skill(tab, "Forager")
+  click_over(tab, css(".go"))
+  expect saved_game(tab) == record_of(2, :forager, "{easy_opening} D3")
+}
+
+test "a move's pause neither ends nor lengthens the pause after a try begins" {
+  set_time_limit(120s)
+  tab = open_record(first_game())
+  tab.resize(1280, 800)
+  tab.type("Drag to look back", "12")
+  tab.click("Try again from here")
+  wait(300ms)
+  for key in ["1", "g"] { tab.press(key) }
+  expect saved_game(tab) == try_after(13)
+  for (pause, steps) in [(150ms, 0), (100ms, 1)] {
+    wait(pause)
+    click_over(tab, ground("E4"))
+    expect tab.count(css(".leg")) == steps
+  }
+}
+
+test "a try that's begun in the pause after leaving another gets its own half second" {
+  set_time_limit(120s)
+  tab = open_record(try_after(40))
+  tab.resize(1280, 800)
+  tab.click("Back to the first game")
+  wait(300ms)
+  for _ in 0..2 { tab.press_in("Previous move", "enter") }
+  tab.press_in("Try again from here", "enter")
+  for (pause, steps) in [(450ms, 0), (100ms, 1)] {
+    wait(pause)
+    click_over(tab, ground("D3"))
+    expect tab.count(css(".leg")) == steps
   }
 }

@@ -1,7 +1,10 @@
 import test_tabs { BrowserTab, css, wait }
 
 import ../games { first_moves, long_game, record_of }
-import ../page { advice, glowing, ground, label, open_game, open_record, scores, take_step }
+import ../page {
+  advice, glowing, ground, label, open_game, open_judged, open_record, saved_game, scores,
+  take_step,
+}
 import ../rules/record { Record }
 
 with test_tabs
@@ -92,6 +95,15 @@ test "a retry starts the same seafloor afresh, even from a look back" {
   tab.click("Retry this seafloor")
   expect tab.is_visible("Seafloor 1") and scores(tab) == ["0", "0"] and glowing(tab) == ["D2"]
   expect tab.texts(css(".steel h2")) == ["Steel Forager"]
+}
+
+test "Play another opens with the same opponent, and Cancel leaves the ending as it was" {
+  tab = open_judged(record_of(1, :forager, long_game))
+  ending = tab.screen()
+  tab.click("Play another")
+  expect tab.is_checked("Forager")
+  tab.click("Cancel")
+  expect tab.screen() == ending and saved_game(tab) == record_of(1, :forager, long_game)
 }
 
 test "near the end, the page says that a meal won't come round in time" {

@@ -56,3 +56,15 @@ test "the meal that Steel took comes first, even at a skill that would have take
   tab = open_record(record_of(2, Skill.all[each(0..3)], easy_opening))
   expect tab.texts(css(".reasoning li")) == ["Chosen: F2 +0.5", "E2 +0.0"]
 }
+
+test "Steel's note has its own words before its first move, for turn 20 alone, and after that" {
+  tab = open_record(record_of(1, :forager, long_game))
+  for (count, words) in [
+    (1, "Steel values a mineral by when it will come round, and where it can be by then."),
+    (30, "It weighed these meals by the warmth that they should bring on turn 20:"),
+    (32, "No meal can come round in time now, so it values none of them."),
+  ] {
+    tab.type("Drag to look back", "{count}")
+    expect tab.texts(css(".steel .reasoning p")) == [words]
+  }
+}
