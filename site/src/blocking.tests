@@ -1,13 +1,9 @@
 // Page tests of what happens when a snail's way is barred.
-import random
-import test_tabs { css, open_tab, wait }
+import test_tabs { css, wait }
 
 import ./games { blocked_position, cornering_opening, first_moves, long_game, record_of }
 import ./page { advice, glowing, ground, label, open_record, plan_route, saved_game, scores }
-import ./rules/helpers { finished_record }
 import ./rules/opponent { Skill }
-import ./rules/plan { Plan }
-import ./rules/record { Record }
 
 with test_tabs
 

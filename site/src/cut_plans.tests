@@ -1,6 +1,6 @@
 // Page tests of a move that cuts a plan short, and that every window then says so.
 import random
-import test_tabs { BrowserTab, css, open_tab, role, wait }
+import test_tabs { BrowserTab, css, open_tab, wait }
 
 import ./games { cornering_opening, first_moves, long_game, record_of }
 import ./page { advice, glowing, label, open_record, pick_skill, plan_route, saved_game, take_step }
