@@ -18,9 +18,16 @@ main {
   margin-inline: auto;
 }
 
-.settling { pointer-events: none }
 main > :global(.brass) { grid-area: brass }
 main > :global(.steel) { grid-area: steel }
+
+/* pauses.stet says when the pointer is held off, and why. */
+.pointer-held { pointer-events: none }
+
+@media (max-width: 60rem) {
+  .pointer-held-on-small-screen { pointer-events: none }
+  .pointer-held-on-small-screen :global(.skill-picker) { pointer-events: auto }
+}
 
 .seafloor {
   grid-area: seafloor;
@@ -102,10 +109,6 @@ main > :global(.steel) { grid-area: steel }
 
   .finished { grid-template-areas: "seafloor seafloor" "desk desk" "brass steel" }
   .desk { flex-wrap: wrap; justify-content: center }
-
-  /* Here the list of skills can lie over Go or the timeline, which a double click would then hit. */
-  .just-picked { pointer-events: none }
-  .just-picked :global(.skill-picker) { pointer-events: auto }
 
   .finished .desk {
     grid-template: "verdict again" "points scrubber" "history commentary" / minmax(0, 1fr) minmax(0, 1fr);

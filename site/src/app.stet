@@ -3,6 +3,7 @@ import widgets/tooltips
 
 import ./current
 import ./keys
+import ./pauses
 import ./review
 import ./routes
 import ./rules/contest { Contest }
@@ -53,8 +54,8 @@ view Page() {
     <Masthead on.help={@is_reading_rules = true} on.new_game={@is_setting_up = true}/>
     <main
       class.finished={session.is_finished}
-      class.settling={session.is_settling_in}
-      class.just-picked={session.has_just_picked}
+      class.pointer-held={pauses.is_held(:pointer)}
+      class.pointer-held-on-small-screen={pauses.is_held(:pointer_on_small_screen)}
     >
       <div class="seafloor">
         <Status/>

@@ -4,7 +4,9 @@ import random
 import test_tabs { BrowserTab, css, open_tab, wait }
 
 import ./games { long_game, record_of }
-import ./page { advice, is_on_turn, label, open_game, open_record, plan_route, saved_game, scores, take_step }
+import ./page {
+  advice, is_on_turn, label, open_game, open_record, plan_route, saved_game, scores, take_step,
+}
 import ./rules/opponent { Skill }
 
 with test_tabs

@@ -2,6 +2,7 @@
 import widgets/dialog
 
 import ./current
+import ./pauses
 import ./routes
 import ./rules/game { Seed, Side }
 import ./rules/opponent { Skill }
@@ -11,9 +12,6 @@ import ./sound
 
 // This is long enough to watch one snail arrive before the other sets off.
 const thinking_time = 900ms
-
-// This is how long Windows and macOS allow between the halves of a double click.
-const double_click_time = 500ms
 
 // Why a pick in this tab was refused, until the player next does anything or a snail moves.
 pub type Notice = out_of_reach(Tile) | not_blocked
@@ -47,10 +45,9 @@ pub live plan = Plan.along(@game, @planner, if @is_finished { [] } else { routes
 pub live is_computers_turn = current.contest.is_computers_turn()
 pub live can_plan = not @is_finished and not @plan.is_full()
 pub live targets: List<Tile> = if @can_plan { @plan.moves() } else { [] }
-pub live is_handing_over = hand_over.running
-pub live is_settling_in = settle_in.running
-pub live has_just_picked = change_skill.running
-pub live can_go = not @is_computers_turn and not @is_handing_over and not @plan.steps.is_empty()
+
+pub live can_go =
+  not @is_computers_turn and not pauses.is_held(:step) and not @plan.steps.is_empty()
 
 // A move leaves the saved route as it was, so every tab can tell whether it has cut the plan.
 pub live is_plan_cut = not @is_finished
@@ -113,16 +110,13 @@ pub fn catch_up() {
   ask_to_leave_try.stop()
 }
 
-// The list of skills may have been covering Go, so this goes on to wait out a double click.
-pub action change_skill(skill: Skill) {
-  restart if running
-
+pub fn change_skill(skill: Skill) {
   if current.change_skill(skill) {
     @notice = none
     if @is_plan_cut { set_route(@plan.route()) }
   }
 
-  await sleep(double_click_time)
+  pauses.begin(:skill_picked)
 }
 
 // Begins a try from the position on show.
@@ -151,15 +145,12 @@ fn leave_try() {
   if current.leave_try() { settle_in() }
 }
 
-// The button that led here has gone, so the focus goes to the line above the seafloor. Another has
-// taken its place, perhaps Retry, so the page waits out a double click.
-action settle_in() {
-  restart if running
-
+// The button that led here has gone, so the focus goes to the line above the seafloor.
+fn settle_in() {
   routes.clear()
   Window.focus("prompt")
   catch_up()
-  await sleep(double_click_time)
+  pauses.begin(:try_begun_or_left)
 }
 
 pub fn look_back_to(count: Int) {
@@ -202,7 +193,7 @@ fn set_route(route: [Tile]) {
 pub fn go() {
   if not @can_go { return }
   sound.wake()
-  hand_over()
+  pauses.begin(:move_made)
   (side, route) = (@planner, @plan.route())
 
   // It's refused only if another tab has changed the game, and then this route is out of date too.
@@ -210,14 +201,6 @@ pub fn go() {
   routes.set(side, route[1..])
   @eyed = none
   follow_move()
-}
-
-// Two people share one Go button, and the buttons that start another game take its place. So
-// without this pause, a double click could take a turn for each, or erase a game as it ended.
-action hand_over() {
-  restart if running
-
-  await sleep(double_click_time)
 }
 
 // Sounds the move that has just been made, and drops any notice from before it.
@@ -233,5 +216,5 @@ task reply {
 
   await sleep(thinking_time)
   if current.reply() { follow_move() }
-  if @is_finished { hand_over() }
+  if @is_finished { pauses.begin(:move_made) }
 }

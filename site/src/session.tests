@@ -1,7 +1,10 @@
 import test_tabs { css, open_blank_tab, open_tab, wait }
 
 import ./games { record_of }
-import ./page { advice, glowing, is_on_turn, label, open_game, open_record, open_saved, plan_route, saved_game, scores, take_step }
+import ./page {
+  advice, glowing, is_on_turn, label, open_game, open_record, open_saved, plan_route, saved_game,
+  scores, take_step,
+}
 import ./rules/record { Record }
 
 with test_tabs

@@ -4,7 +4,10 @@ import random
 import test_tabs { BrowserTab, css, open_blank_tab, open_tab, role, wait }
 
 import ./games { easy_opening, first_moves, long_game, record_of }
-import ./page { advice, is_on_turn, label, open_on_phone, open_record, open_saved, pick_skill, plan_route, saved_game, scores, take_step }
+import ./page {
+  advice, is_on_turn, label, open_on_phone, open_record, open_saved, pick_skill, plan_route,
+  saved_game, scores, take_step,
+}
 import ./rules/opponent { Skill }
 import ./rules/record { Record }
 

@@ -4,7 +4,10 @@ import random
 import test_tabs { BrowserTab, css, open_tab, role, wait }
 
 import ./games { first_game, friendly_game, record_of, try_after }
-import ./page { advice, is_on_turn, label, no_turning_point, open_judged, open_record, open_saved, plan_route, saved_game, scores, take_step, turning_points }
+import ./page {
+  advice, is_on_turn, label, no_turning_point, open_judged, open_record, open_saved, plan_route,
+  saved_game, scores, take_step, turning_points,
+}
 import ./rules/record { Record }
 
 with test_tabs

@@ -1,4 +1,5 @@
 // The result of a finished game, and a way to look back through it.
+import ../pauses
 import ../rules/game { Game }
 import ../rules/mineral
 import ../rules/shell
@@ -25,11 +26,11 @@ pub view Ending(on.new_game) {
   <Commentary/>
   <Chart last={@last}/>
   <div class="again">
-    <button class="primary" disabled={session.is_handing_over} on.click={on.new_game()}>
+    <button class="primary" disabled={pauses.is_held(:another_game)} on.click={on.new_game()}>
       "Play another"
     </button>
     <button
-      disabled={session.is_handing_over}
+      disabled={pauses.is_held(:another_game)}
       on.click={session.start(session.record.seed, session.record.skill)}
     >
       "Retry this seafloor"
