@@ -1,14 +1,14 @@
 // The game as the page shows it, and what each player has planned.
-import widgets/dialog
-
 import ./current
 import ./pauses
 import ./routes
-import ./rules/game { Seed, Side }
+import ./rules/game { Side }
 import ./rules/opponent { Skill }
 import ./rules/plan { Plan }
 import ./rules/tile { Tile }
 import ./sound
+import ./starting
+import ./tries
 
 // This is long enough to watch one snail arrive before the other sets off.
 const thinking_time = 900ms
@@ -35,8 +35,6 @@ pub live game = if @looking_back_to is some(count) {
 }
 
 pub live offers_skills = current.contest.offers_skills()
-pub live is_try = @record.first_game is not none
-pub live offers_try = current.contest.offers_try(@moves_shown)
 pub live reasoning = @record.reasoning_after(@moves_shown)
 
 // The side whose plan is on show. Against the computer, that's always Brass.
@@ -61,53 +59,19 @@ pub live eyed_meal = if @eyed is some(tile) and @targets.has(tile) {
   none
 }
 
-// Starts a new game, and asks first if that would lose an unfinished game or a try's first game.
-pub fn start(seed: Seed, skill: Skill?) {
-  if current.start(seed, skill, given_up: none) {
-    begin_afresh()
-  } else {
-    ask_to_start(seed, skill)
-  }
-}
-
-action ask_to_start(seed: Seed, skill: Skill?) {
-  skip if running
-
-  is_sure = if @is_try {
-    await dialog.confirm(
-      "Drop both games?",
-      detail: "Your first game would be lost, and so would this try.",
-      accept: "Drop both",
-      decline: "Keep both",
-      is_destructive: true,
-    )
-  } else {
-    await dialog.confirm(
-      "Drop this game?",
-      detail: "It isn't finished, and its moves would be lost.",
-      accept: "Drop the game",
-      decline: "Keep playing",
-      is_destructive: true,
-    )
-  }
-
-  // The game is read after the answer, since Steel may have replied meanwhile.
-  if is_sure and current.start(seed, skill, given_up: @record) { begin_afresh() }
-}
-
-fn begin_afresh() {
-  routes.clear()
-  catch_up()
-}
-
-// Drops what was about the last position, including any question, when a new game or another tab
-// has replaced it.
+// Drops what was about the last position, including any question, once that has been replaced.
 pub fn catch_up() {
   @looking_back_to = none
   @notice = none
   @eyed = none
-  ask_to_start.stop()
-  ask_to_leave_try.stop()
+  starting.withdraw_question()
+  tries.withdraw_question()
+}
+
+// Does the same, and drops both plans too, when this tab has replaced the game.
+pub fn begin_afresh() {
+  routes.clear()
+  catch_up()
 }
 
 pub fn change_skill(skill: Skill) {
@@ -117,40 +81,6 @@ pub fn change_skill(skill: Skill) {
   }
 
   pauses.begin(:skill_picked)
-}
-
-// Begins a try from the position on show.
-pub fn try_again() {
-  if current.begin_try(@moves_shown) { settle_in() }
-}
-
-pub fn back_to_first_game() {
-  if @is_finished { leave_try() } else { ask_to_leave_try() }
-}
-
-action ask_to_leave_try() {
-  skip if running
-
-  is_sure = await dialog.confirm(
-    "Drop this try?",
-    detail: "It isn't finished, and its moves won't be kept.",
-    accept: "Drop the try",
-    decline: "Keep playing",
-    is_destructive: true,
-  )
-  if is_sure { leave_try() }
-}
-
-fn leave_try() {
-  if current.leave_try() { settle_in() }
-}
-
-// The button that led here has gone, so the focus goes to the line above the seafloor.
-fn settle_in() {
-  routes.clear()
-  Window.focus("prompt")
-  catch_up()
-  pauses.begin(:try_begun_or_left)
 }
 
 pub fn look_back_to(count: Int) {

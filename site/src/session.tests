@@ -73,37 +73,6 @@ test "the game goes on when it can't be saved" {
   expect scores(tab) == ["1", "1"]
 }
 
-test "a new game drops the plan, and the reply that Steel was about to make" {
-  tab = open_game()
-  plan_route(tab, ["D2", "D3"])
-  tab.click("Go to D2")
-  tab.click("New game")
-  tab.click("Ancient")
-  tab.type("Seafloor", "42")
-  for button in ["Start", "Drop the game"] { tab.click(button) }
-  wait(2s)
-  expect tab.is_visible("Seafloor 42") and tab.count(css(".leg")) == 0
-  expect label(tab, ".snail.steel") == "Steel, at D7"
-  expect tab.texts(css(".steel h2")) == ["Steel Ancient"]
-}
-
-test "a new game drops a plan that it could still have followed" {
-  tab = open_game()
-  plan_route(tab, ["D2"])
-  tab.click("New game")
-  tab.click("Start")
-  expect tab.count(css(".leg")) == 0
-}
-
-test "a new game needs a seafloor that exists, and Cancel keeps the old game" {
-  tab = open_game()
-  tab.click("New game")
-  tab.type("Seafloor", each("", "0", "10000", "vent"))
-  expect tab.is_disabled("Start")
-  tab.click("Cancel")
-  expect tab.is_visible("Seafloor 1")
-}
-
 test "two people take turns, and each keeps a plan of their own" {
   tab = open_record(Record { seed: 1, skill: none })
   plan_route(tab, ["D2", "D3"])

@@ -3,8 +3,7 @@ import json
 import test_tabs { BrowserTab, css, open_tab, wait }
 
 import ./games { easy_opening, first_game, record_of, try_after }
-import ./page { advice, is_on_turn, open_record, plan_route, saved_game, scores }
-import ./rules/record { Record }
+import ./page { advice, is_on_turn, label, open_game, open_record, plan_route, saved_game, scores }
 
 with test_tabs
 
@@ -17,6 +16,37 @@ fn ask_for(tab: BrowserTab, seafloor: Int, rival: Str) {
   for button in ["New game", rival] { tab.click(button) }
   tab.type("Seafloor", "{seafloor}")
   tab.click("Start")
+}
+
+test "a new game drops the plan, and the reply that Steel was about to make" {
+  tab = open_game()
+  plan_route(tab, ["D2", "D3"])
+  tab.click("Go to D2")
+  tab.click("New game")
+  tab.click("Ancient")
+  tab.type("Seafloor", "42")
+  for button in ["Start", "Drop the game"] { tab.click(button) }
+  wait(2s)
+  expect tab.is_visible("Seafloor 42") and tab.count(css(".leg")) == 0
+  expect label(tab, ".snail.steel") == "Steel, at D7"
+  expect tab.texts(css(".steel h2")) == ["Steel Ancient"]
+}
+
+test "a new game drops a plan that it could still have followed" {
+  tab = open_game()
+  plan_route(tab, ["D2"])
+  tab.click("New game")
+  tab.click("Start")
+  expect tab.count(css(".leg")) == 0
+}
+
+test "a new game needs a seafloor that exists, and Cancel keeps the old game" {
+  tab = open_game()
+  tab.click("New game")
+  tab.type("Seafloor", each("", "0", "10000", "vent"))
+  expect tab.is_disabled("Start")
+  tab.click("Cancel")
+  expect tab.is_visible("Seafloor 1")
 }
 
 test "Enter three times on New game keeps an unfinished game, which goes only once that's agreed" {

@@ -8,7 +8,6 @@ import ./page {
   advice, is_on_turn, label, no_turning_point, open_judged, open_record, open_saved, plan_route,
   saved_game, scores, take_step, turning_points,
 }
-import ./rules/record { Record }
 
 with test_tabs
 

@@ -6,6 +6,7 @@ import ../rules/shell
 import ../rules/snail { Snail }
 import ../rules/tile { Heading }
 import ../session
+import ../starting
 import ./chart { Chart }
 import ./look_back { Commentary, Scrubber }
 import ./turning_points { TurningPoints }
@@ -31,7 +32,7 @@ pub view Ending(on.new_game) {
     </button>
     <button
       disabled={pauses.is_held(:another_game)}
-      on.click={session.start(session.record.seed, session.record.skill)}
+      on.click={starting.new_game(session.record.seed, session.record.skill)}
     >
       "Retry this seafloor"
     </button>

@@ -6,6 +6,7 @@ import ../rules/game { turn_count }
 import ../rules/memory { Fate }
 import ../rules/shell
 import ../session
+import ../tries
 import ./spiral { Spiral }
 
 // The buttons stay focusable at either end, so that the keyboard doesn't lose its place.
@@ -43,8 +44,8 @@ pub view Scrubber() {
 pub view Commentary() {
   <div class="commentary">
     <div class="invitation">
-      if session.offers_try {
-        <button class="primary" on.click={session.try_again()}>"Try again from here"</button>
+      if tries.is_offered {
+        <button class="primary" on.click={tries.begin()}>"Try again from here"</button>
       } else {
         <p class="muted">"To try again, look back to a turn of yours."</p>
       }

@@ -3,15 +3,16 @@ import icons { Icon }
 
 import ../session
 import ../sound
+import ../tries
 
 pub view Masthead(on.help, on.new_game) {
   <header>
     <hgroup>
       <h1>"The Iron Shell Remembers"</h1>
-      if session.is_try {
+      if tries.is_try {
         <p class="try">
           <span><span class="badge primary">"A try"</span>" Your first game is kept."</span>
-          <button class="small" on.click={session.back_to_first_game()}>
+          <button class="small" on.click={tries.back_to_first_game()}>
             "Back to the first game"
           </button>
         </p>

@@ -5,6 +5,7 @@ import ../current
 import ../rules/game { Seed }
 import ../rules/opponent { Skill }
 import ../session
+import ../starting
 
 const rivals: List<Skill?> = [:hatchling, :forager, :ancient, none]
 
@@ -20,7 +21,7 @@ pub view NewGame(on.close) {
   var seed: Seed? = current.random_seed()
 
   fn begin() {
-    session.start(@seed else return, @skill)
+    starting.new_game(@seed else return, @skill)
     on.close()
   }
 
