@@ -4,6 +4,7 @@ import widgets/tooltips
 import ./current
 import ./keys
 import ./pauses
+import ./planning
 import ./review
 import ./routes
 import ./rules/contest { Contest }
@@ -11,6 +12,7 @@ import ./rules/game { Side }
 import ./rules/plan { Plan }
 import ./session
 import ./sound
+import ./turns
 import ./views/board { Board, Legend }
 import ./views/choices { Choices }
 import ./views/controls { Controls }
@@ -86,27 +88,27 @@ view Page() {
 }
 
 view Player(side: Side) {
-  live is_planning = side == session.planner
-  live plan = if @is_planning { session.plan } else { Plan(session.game, side) }
+  live is_planning = side == planning.planner
+  live plan = if @is_planning { planning.plan } else { Plan(session.game, side) }
 
   <Panel
     side={side}
     snail={session.game.snail(side)}
     plan={@plan}
-    next_meal={if @is_planning { session.eyed_meal } else { none }}
+    next_meal={if @is_planning { planning.eyed_meal } else { none }}
     sources={if review.last_move is some(move) and move.side == side { move.sources } else { [] }}
-    is_moving={session.game.mover() == side and not session.game.is_over()}
+    is_moving={session.game.mover() == side and not session.shows_final_position}
     has_won={session.game.outcome() == :won(side)}
   >
     view player() {
-      if side == :steel and session.offers_skills and session.record.skill is some(skill) {
+      if side == :steel and turns.offers_skills and session.record.skill is some(skill) {
         <SkillPicker chosen={skill}/>
       } else {
         {player_name(side)}
       }
     }
     if @plan.snail.trail.size < game.turn_count { <Choices plan={@plan} side={side}/> }
-    if session.game.is_over() {
+    if session.shows_final_position {
       <Keepsake snail={@plan.snail}/>
     } else if side == :steel and session.record.skill is not none {
       <Reasoning/>

@@ -1,7 +1,9 @@
 // The keyboard's way to play.
 import widgets/shortcuts { Command }
 
+import ./planning
 import ./session
+import ./turns
 
 pub type Order = follow(slot: Int) | rest | go | back | clear | suggest
 
@@ -28,16 +30,16 @@ pub fn press(event: KeyEvent) {
   // A held key would go on to act on the next turn, or on the page behind a dialog that it closed.
   if event.repeat { return }
 
-  snail = session.plan.snail
+  snail = planning.plan.snail
   match order {
-    :follow(slot) => if snail.landing(snail.shell.marked()[slot], session.plan.rival)
+    :follow(slot) => if snail.landing(snail.shell.marked()[slot], planning.plan.rival)
         is some(tile) {
-      session.plan_step(tile)
+      planning.plan_step(tile)
     }
-    :rest => session.plan_step(snail.tile)
-    :go => session.go()
-    :back => session.drop_last_step()
-    :clear => session.keep_steps(0)
-    :suggest => session.suggest()
+    :rest => planning.plan_step(snail.tile)
+    :go => turns.go()
+    :back => planning.drop_last_step()
+    :clear => planning.keep_steps(0)
+    :suggest => planning.suggest()
   }
 }

@@ -1,8 +1,10 @@
 // The seafloor, with the vent and the snails on it. Its minerals are as the plan would leave them.
+import ../planning
 import ../review
 import ../rules/game { Side }
 import ../rules/tile { Tile, all_tiles }
 import ../session
+import ../turns
 import ./gem { Gem }
 import ./geometry
 import ./route { Route }
@@ -17,8 +19,8 @@ pub view Board() {
     for side in Side.all {
       <SnailToken snail={session.game.snail(side)} side={side}/>
     }
-    if not session.plan.steps.is_empty() {
-      <SnailToken snail={session.plan.snail} side={session.planner} is_ghost={true}/>
+    if not planning.plan.steps.is_empty() {
+      <SnailToken snail={planning.plan.snail} side={planning.planner} is_ghost={true}/>
     }
     <Route/>
     if review.turning_point is some(point) { <Fork point={point}/> }
@@ -37,7 +39,7 @@ pub view Legend() {
   <div class="legend" aria-live="polite">
     if review.turning_point is some(point) {
       <Alternatives point={point}/>
-    } else if not session.plan.steps.is_empty() {
+    } else if not planning.plan.steps.is_empty() {
       <p>"A dashed tile shows what will have regrown after the plan."</p>
     }
   </div>
@@ -46,23 +48,23 @@ pub view Legend() {
 // A click on a tile plans a step to it, and a second click takes that step if it's the only one.
 // The page's buttons do the same for someone who's using the keyboard.
 view Ground(tile: Tile) {
-  live mineral = session.plan.floor.at(tile)
-  live is_grazed = session.plan.route().has(tile)
-  live has_ghost = not session.plan.steps.is_empty() and tile == session.plan.snail.tile
-  live is_only_step = @has_ghost and session.plan.steps.size == 1
+  live mineral = planning.plan.floor.at(tile)
+  live is_grazed = planning.plan.route().has(tile)
+  live has_ghost = not planning.plan.steps.is_empty() and tile == planning.plan.snail.tile
+  live is_only_step = @has_ghost and planning.plan.steps.size == 1
   live has_snail = tile == session.game.brass.tile or tile == session.game.steel.tile
 
   <g
     role="presentation"
-    on.click={if @is_only_step { session.go() } else { session.plan_step(tile) }}
-    on.pointerenter={session.eye(tile)}
-    on.pointerleave={session.eye(none)}
+    on.click={if @is_only_step { turns.go() } else { planning.plan_step(tile) }}
+    on.pointerenter={planning.eye(tile)}
+    on.pointerleave={planning.eye(none)}
   >
     <g
       class="tile ring-{tile.steps_from_vent()}"
       class.covered={@has_snail or @has_ghost}
       class.regrown={@is_grazed}
-      class.open={@is_only_step or session.targets.has(tile)}
+      class.open={@is_only_step or planning.targets.has(tile)}
       data-tile={tile.name()}
       role="img"
       aria-label="{tile.name()}: {@mineral.movement()}{if @is_grazed { ", after the plan" } else { "" }}"

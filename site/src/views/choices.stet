@@ -1,6 +1,7 @@
 // The three marked segments as buttons, in the order that they have in the shell above.
 import icons { Icon }
 
+import ../planning
 import ../rules/game { Side }
 import ../rules/mineral { Mineral }
 import ../rules/plan { Plan }
@@ -10,7 +11,7 @@ import ./gem { GemIcon }
 pub const rest_label = "Blocked: rest here"
 
 pub view Choices(plan: Plan, side: Side) {
-  live is_active = side == session.planner and session.can_plan
+  live is_active = side == planning.planner and planning.can_plan
 
   <p class="caption" class.imagined={not plan.steps.is_empty()}>
     "Moves on turn {plan.snail.shell.turn()}"
@@ -23,11 +24,11 @@ pub view Choices(plan: Plan, side: Side) {
         class="plain choice {mineral.heading.name}"
         class.blocked={landing is none}
         disabled={not @is_active or landing is none}
-        on.click={if landing is some(tile) { session.plan_step(tile) }}
-        on.pointerenter={if @is_active { session.eye(landing) }}
-        on.pointerleave={session.eye(none)}
-        on.focus={session.eye(landing)}
-        on.blur={session.eye(none)}
+        on.click={if landing is some(tile) { planning.plan_step(tile) }}
+        on.pointerenter={if @is_active { planning.eye(landing) }}
+        on.pointerleave={planning.eye(none)}
+        on.focus={planning.eye(landing)}
+        on.blur={planning.eye(none)}
       >
         <GemIcon mineral={mineral}/>
         if landing is some(tile) {
@@ -41,7 +42,7 @@ pub view Choices(plan: Plan, side: Side) {
       </button>
     }
     if @is_active and plan.moves().has(plan.snail.tile) {
-      <button class="primary rest" on.click={session.plan_step(plan.snail.tile)}>
+      <button class="primary rest" on.click={planning.plan_step(plan.snail.tile)}>
         {rest_label}
       </button>
     }

@@ -1,4 +1,5 @@
 // What each player makes of a mineral: when it comes round, and for the computer, what it's worth.
+import ../planning
 import ../rules/foresight { Season }
 import ../rules/game { Side }
 import ../rules/mineral { Mineral }
@@ -8,14 +9,14 @@ import ./gem { GemIcon }
 
 // The meal that the player is looking at, or else the last one in their plan.
 pub view MealNote(side: Side) {
-  live lip = session.plan.snail.shell.lip()
+  live lip = planning.plan.snail.shell.lip()
 
   <div class="musing meal-note">
-    if side != session.planner {
-      <p class="muted">"It's {session.planner.label}'s turn."</p>
-    } else if session.eyed_meal is some(meal) {
+    if side != planning.planner {
+      <p class="muted">"It's {planning.planner.label}'s turn."</p>
+    } else if planning.eyed_meal is some(meal) {
       <Meal meal={meal} index={@lip}/>
-    } else if session.plan.steps.last() is some(step) {
+    } else if planning.plan.steps.last() is some(step) {
       <Meal meal={step.meal} index={@lip - 1}/>
     } else {
       <p class="muted">

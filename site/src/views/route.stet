@@ -1,4 +1,5 @@
 // The plan, drawn on the seafloor: its steps so far, and the tiles where the next one can end.
+import ../planning
 import ../rules/plan { Step }
 import ../rules/tile { Tile }
 import ../session
@@ -6,17 +7,17 @@ import ./geometry
 
 pub view Route() {
   live spots =
-    geometry.number_spots(session.plan.steps.map(step => geometry.arc(step.from, step.to)))
+    geometry.number_spots(planning.plan.steps.map(step => geometry.arc(step.from, step.to)))
 
   <g class="route">
     <marker id="arrowhead" viewBox="-5 -5 10 10" markerWidth="4" markerHeight="4" orient="auto">
       <path class="arrowhead" d="M-4-4 4 0-4 4Z"/>
     </marker>
-    for i, step in session.plan.steps { <Leg step={step} is_next={i == 0}/> }
-    for tile in session.targets key tile {
-      if tile != session.plan.snail.tile or session.plan.steps.size != 1 { <Target tile={tile}/> }
+    for i, step in planning.plan.steps { <Leg step={step} is_next={i == 0}/> }
+    for tile in planning.targets key tile {
+      if tile != planning.plan.snail.tile or planning.plan.steps.size != 1 { <Target tile={tile}/> }
     }
-    for i, step in session.plan.steps {
+    for i, step in planning.plan.steps {
       <g
         class="step-number"
         class.next={i == 0}
@@ -47,7 +48,7 @@ view Target(tile: Tile) {
   <path
     class="target"
     data-target={tile.name()}
-    class.eyed={session.eyed == tile}
+    class.eyed={planning.eyed == tile}
     d={geometry.hexagon}
     transform="translate({geometry.center_of(tile).text()})"
   />

@@ -4,6 +4,7 @@ import widgets/menus
 import ../keys
 import ../rules/opponent { Skill }
 import ../session
+import ../turns
 
 pub view SkillPicker(chosen: Skill) {
   // The button has the focus after a pick, and would open its list for any letter or digit. No
@@ -23,7 +24,7 @@ pub view SkillPicker(chosen: Skill) {
     >
       view label() { {chosen.label} }
       for skill in Skill.all {
-        <menus.Option selected={skill == chosen} on.click={session.change_skill(skill)}>
+        <menus.Option selected={skill == chosen} on.click={turns.change_skill(skill)}>
           {skill.label}
         </menus.Option>
       }

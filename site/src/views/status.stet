@@ -1,6 +1,8 @@
 // One line that says whose turn it is, and what they can do.
+import ../planning
 import ../rules/game { turn_count }
 import ../session
+import ../turns
 import ./choices { rest_label }
 
 pub view Status() {
@@ -9,28 +11,28 @@ pub view Status() {
   <p class="prompt" id="prompt" role="status" tabindex="-1">
     <b>"Turn {@turn} of {turn_count}"</b>
     " "
-    <span class.warning={session.notice is not none or session.is_plan_cut}>{advice()}</span>
+    <span class.warning={planning.notice is not none or planning.is_plan_cut}>{advice()}</span>
   </p>
 }
 
 fn advice() -> Text {
-  plan = session.plan
-  if session.game.is_over() { return "The game is over." }
+  plan = planning.plan
+  if session.shows_final_position { return "The game is over." }
   if session.is_finished {
     return "Looking back, with {session.game.mover().label} to move."
   }
 
-  match session.notice {
+  match planning.notice {
     some(:out_of_reach(tile)) => return "No marked segment can take you to {tile.name()}."
     some(:not_blocked) => return "A snail can only rest when it's blocked."
     none => {}
   }
 
-  if session.is_plan_cut {
-    return "{session.planner.rival().label}'s move has cut your plan short."
+  if planning.is_plan_cut {
+    return "{planning.planner.rival().label}'s move has cut your plan short."
   }
 
-  if session.is_computers_turn { return "Steel is thinking…" }
+  if turns.is_computers_turn { return "Steel is thinking…" }
   is_blocked = plan.moves().has(plan.snail.tile)
   if plan.steps.is_empty() {
     action = if is_blocked {
@@ -39,7 +41,7 @@ fn advice() -> Text {
       "pick a glowing tile."
     }
 
-    return "{session.planner.label}, {action}"
+    return "{planning.planner.label}, {action}"
   }
 
   if plan.is_full() {

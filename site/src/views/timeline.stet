@@ -1,6 +1,7 @@
 // The shell unrolled: the three segments that each coming turn offers, and the plan's use of them.
 import icons { Icon }
 
+import ../planning
 import ../rules/game { turn_count }
 import ../rules/plan { Step, horizon }
 import ../rules/shell
@@ -9,7 +10,7 @@ import ../session
 import ./gem { GemIcon }
 
 pub view Timeline() {
-  live now = session.game.snail(session.planner).shell.turn()
+  live now = session.game.snail(planning.planner).shell.turn()
 
   <div class="timeline">
     <div class="heading">
@@ -25,17 +26,17 @@ pub view Timeline() {
 }
 
 fn summary() -> Text {
-  steps = session.plan.steps.size
+  steps = planning.plan.steps.size
   if steps == 0 { return "A numbered gap is for that turn's meal." }
-  "{session.plan.warm_steps()} warm of {steps} planned"
+  "{planning.plan.warm_steps()} warm of {steps} planned"
 }
 
 view Turn(turn: Int, wait: Int) {
-  live step = session.plan.steps.get(wait)
+  live step = planning.plan.steps.get(wait)
 
   <li
     class="turn"
-    class.open={wait == session.plan.steps.size}
+    class.open={wait == planning.plan.steps.size}
     class.warm={@step?.to.is_beside_vent() else false}
     data-turn={turn}
   >
@@ -49,22 +50,22 @@ view Turn(turn: Int, wait: Int) {
 
 // Pressing an offer plans it for its turn, in place of the steps from there on.
 view Offer(index: Int, turn: Int, wait: Int) {
-  live mineral = session.plan.snail.shell.segments.get(index)
+  live mineral = planning.plan.snail.shell.segments.get(index)
   live landing = landing_of(index, wait)
-  live is_chosen = @landing is some(tile) and session.plan.steps.get(wait)?.to == tile
+  live is_chosen = @landing is some(tile) and planning.plan.steps.get(wait)?.to == tile
 
   if @mineral is some(mineral) {
     <button
       class="plain offer"
-      class.blocked={@landing is none and wait <= session.plan.steps.size}
-      class.imagined={index >= session.game.snail(session.planner).shell.lip()}
+      class.blocked={@landing is none and wait <= planning.plan.steps.size}
+      class.imagined={index >= session.game.snail(planning.planner).shell.lip()}
       aria-label="Turn {turn}: {mineral.movement()}"
       aria-pressed={@is_chosen}
       disabled={@landing is none}
       on.click={
         tile = @landing else return
-        session.keep_steps(wait)
-        session.plan_step(tile)
+        planning.keep_steps(wait)
+        planning.plan_step(tile)
       }
     >
       <GemIcon mineral={mineral}/>
@@ -79,8 +80,8 @@ view Offer(index: Int, turn: Int, wait: Int) {
 
 // Where a segment leads after `wait` steps, if the plan gets that far and the way is clear.
 fn landing_of(index: Int, wait: Int) -> Tile? {
-  if wait > session.plan.steps.size { return none }
-  before = session.plan_after(wait)
+  if wait > planning.plan.steps.size { return none }
+  before = planning.plan_after(wait)
   before.snail.landing(try before.snail.shell.segments.get(index), before.rival)
 }
 
