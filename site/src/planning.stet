@@ -25,6 +25,9 @@ pub live plan =
 pub live can_plan = not session.is_finished and not @plan.is_full()
 pub live targets: List<Tile> = if @can_plan { @plan.moves() } else { [] }
 
+// The tile whose second pick takes the plan's only step. With any other plan, a pick only plans.
+pub live second_pick: Tile? = if @plan.steps is [only] { only.to } else { none }
+
 // A move leaves the saved route as it was, so every tab can tell whether it has cut the plan.
 pub live is_plan_cut = not session.is_finished
   and not turns.is_computers_turn

@@ -4,6 +4,7 @@ import ./pauses
 import ./planning
 import ./routes
 import ./rules/opponent { Skill }
+import ./rules/tile { Tile }
 import ./session
 import ./sound
 
@@ -15,6 +16,11 @@ pub live is_computers_turn = current.contest.is_computers_turn()
 
 pub live can_go =
   not @is_computers_turn and not pauses.is_held(:step) and not planning.plan.steps.is_empty()
+
+// A pick of a tile on the seafloor plans a step, unless it's the second pick, which takes one.
+pub fn pick(tile: Tile) {
+  if tile == planning.second_pick { go() } else { planning.plan_step(tile) }
+}
 
 // Takes the plan's first step for real, and keeps the rest.
 pub fn go() {

@@ -112,6 +112,10 @@ pub fn Game.moves(self) -> List<Tile> {
   @snail(@mover()).moves(@snail(@mover().rival()).tile)
 }
 
+pub fn Game.mover_must_rest(self) -> Bool {
+  not @is_over() and @snail(@mover()).must_rest(@snail(@mover().rival()).tile)
+}
+
 // Returns false, and changes nothing, if the mover can't end its turn on this tile.
 pub fn Game.play(edit self, tile: Tile) -> Bool {
   spec side = (old self).mover()

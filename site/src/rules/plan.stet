@@ -11,6 +11,8 @@ pub const horizon = 8
 
 pub data Step { key turn: Int, from: Tile, to: Tile, meal: Mineral }
 
+pub fn Step.is_rest(self) -> Bool { @from == @to }
+
 // `snail` and `floor` are as they would be after the steps. The rival is only known to be in the
 // way until it may have moved, so `rival` is none from then on.
 pub type Plan {
@@ -36,7 +38,7 @@ pub fn Plan.new(game: Game, side: Side) -> Plan {
   claim if side != game.mover() and not must_rest { result.rival is none }
 
   held = game.snail(side.rival()).tile
-  rival = if game.mover() == side or game.moves().has(held) { some(held) } else { none }
+  rival = if game.mover() == side or game.mover_must_rest() { some(held) } else { none }
   Plan { snail: game.snail(side), floor: game.floor, rival, steps: [] }
 }
 
@@ -96,6 +98,9 @@ pub fn Plan.moves(self) -> List<Tile> {
 
   if @is_full() { [] } else { @snail.moves(@rival) }
 }
+
+// Whether the next step has to be a rest. A full plan has no next step.
+pub fn Plan.must_rest_next(self) -> Bool { not @is_full() and @snail.must_rest(@rival) }
 
 // The first step that the mover can plan is exactly a move that it can make.
 pub proof fn starts_with_a_real_move(game: Game, tile: Tile) {

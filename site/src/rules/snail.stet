@@ -73,6 +73,13 @@ pub fn Snail.moves(self, rival: Tile?) -> List<Tile> {
   tiles
 }
 
+// Whether it's blocked, so that a rest is its only move.
+pub fn Snail.must_rest(self, rival: Tile?) -> Bool {
+  claim result == is_blocked(self, rival)
+
+  @moves(rival).has(@tile)
+}
+
 // Moves or rests, and then grazes.
 pub fn Snail.take_turn(edit self, edit floor: Seafloor, rival: Tile?, tile: Tile) {
   require @moves(rival).has(tile)

@@ -45,18 +45,16 @@ pub view Legend() {
   </div>
 }
 
-// A click on a tile plans a step to it, and a second click takes that step if it's the only one.
-// The page's buttons do the same for someone who's using the keyboard.
+// A click picks the tile. The page's buttons do the same for someone who's using the keyboard.
 view Ground(tile: Tile) {
   live mineral = planning.plan.floor.at(tile)
   live is_grazed = planning.plan.route().has(tile)
   live has_ghost = not planning.plan.steps.is_empty() and tile == planning.plan.snail.tile
-  live is_only_step = @has_ghost and planning.plan.steps.size == 1
   live has_snail = tile == session.game.brass.tile or tile == session.game.steel.tile
 
   <g
     role="presentation"
-    on.click={if @is_only_step { turns.go() } else { planning.plan_step(tile) }}
+    on.click={turns.pick(tile)}
     on.pointerenter={planning.eye(tile)}
     on.pointerleave={planning.eye(none)}
   >
@@ -64,7 +62,7 @@ view Ground(tile: Tile) {
       class="tile ring-{tile.steps_from_vent()}"
       class.covered={@has_snail or @has_ghost}
       class.regrown={@is_grazed}
-      class.open={@is_only_step or planning.targets.has(tile)}
+      class.open={tile == planning.second_pick or planning.targets.has(tile)}
       data-tile={tile.name()}
       role="img"
       aria-label="{tile.name()}: {@mineral.movement()}{if @is_grazed { ", after the plan" } else { "" }}"

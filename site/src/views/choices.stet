@@ -41,7 +41,7 @@ pub view Choices(plan: Plan, side: Side) {
         }
       </button>
     }
-    if @is_active and plan.moves().has(plan.snail.tile) {
+    if @is_active and plan.must_rest_next() {
       <button class="primary rest" on.click={planning.plan_step(plan.snail.tile)}>
         {rest_label}
       </button>

@@ -32,5 +32,5 @@ pub view Controls() {
 }
 
 fn order(step: Step) -> Text {
-  if step.from == step.to { "Rest at {step.to.name()}" } else { "Go to {step.to.name()}" }
+  if step.is_rest() { "Rest at {step.to.name()}" } else { "Go to {step.to.name()}" }
 }

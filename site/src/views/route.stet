@@ -15,7 +15,7 @@ pub view Route() {
     </marker>
     for i, step in planning.plan.steps { <Leg step={step} is_next={i == 0}/> }
     for tile in planning.targets key tile {
-      if tile != planning.plan.snail.tile or planning.plan.steps.size != 1 { <Target tile={tile}/> }
+      if tile != planning.second_pick { <Target tile={tile}/> }
     }
     for i, step in planning.plan.steps {
       <g

@@ -33,7 +33,7 @@ fn advice() -> Text {
   }
 
   if turns.is_computers_turn { return "Steel is thinking…" }
-  is_blocked = plan.moves().has(plan.snail.tile)
+  is_blocked = plan.must_rest_next()
   if plan.steps.is_empty() {
     action = if is_blocked {
       "you're blocked, so rest where you are."
@@ -48,7 +48,7 @@ fn advice() -> Text {
     return "That's as far as you can plan. Take the first step when you like."
   }
 
-  if plan.steps.size > 1 {
+  if planning.second_pick is none {
     if is_blocked {
       return "You'd be blocked there. Plan a rest, or take the first step."
     }
@@ -60,7 +60,7 @@ fn advice() -> Text {
   step = plan.steps[0]
   again = "Pick {step.to.name()} again to"
   if not is_blocked { return "{again} go there, or plan further." }
-  if step.from == step.to {
+  if step.is_rest() {
     "{again} take the rest. \"{rest_label}\" plans another."
   } else {
     "{again} go there. \"{rest_label}\" plans a rest."

@@ -89,7 +89,7 @@ view Result(step: Step) {
   <span class="result">
     <b>
       if step.to.is_beside_vent() { <Icon name={icons.flame}/> }
-      if step.from == step.to { "rest" } else { {step.to.name()} }
+      if step.is_rest() { "rest" } else { {step.to.name()} }
     </b>
     <span class="verb">" eat "</span>
     <GemIcon mineral={step.meal}/>
