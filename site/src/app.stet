@@ -10,6 +10,7 @@ import ./routes
 import ./rules/contest { Contest }
 import ./rules/game { Side }
 import ./rules/plan { Plan }
+import ./rules/saves
 import ./session
 import ./sound
 import ./turns
@@ -29,13 +30,13 @@ import ./views/timeline { Timeline }
 
 // The page can only come by another game by starting a new one, or by resuming the saved one.
 claim never uses Contest.new except [current.start, current.resumed]
-claim never uses Contest.resumed except [current.resumed, Contest.save_over, Contest.start_over]
+claim never uses Contest.resumed except [current.resumed, saves.write_move, saves.write_new_game]
 
 // A game is only given up when the player has said yes to a question.
 claim before current.start(_, _, given_up) { given_up is none or dialog.confirm returned true }
 
-// A new game goes through Contest.start_over, every move through Contest.save_over, a change of
-// skill through Contest.change_skill, and a try through Contest.begin_try and Contest.leave_try.
+// A game is only saved by these five functions of current.stet, and each goes through its own rule
+// in rules/saves.stet.
 claim never uses Storage.set except [
   current.start,
   current.save,

@@ -6,6 +6,7 @@ import ./rules/contest { Contest }
 import ./rules/game { Seed, max_seed }
 import ./rules/opponent { Skill }
 import ./rules/record { Record }
+import ./rules/saves
 import ./rules/tile { Tile }
 import ./session
 
@@ -26,10 +27,10 @@ pub fn random_seed() -> Seed { 1 + Random.below(max_seed) }
 // Starts a new game, or returns false if that's refused. `given_up` is the game that the player has
 // agreed to lose, if they were asked.
 pub fn start(seed: Seed, skill: Skill?, given_up: Record?) -> Bool {
-  claim Contest.start_over(given_up: given_up) called
+  claim saves.write_new_game(given_up: given_up) called
 
   fresh = Contest(seed, skill)
-  @saved.change((edit last) => fresh.start_over(given_up, edit last))
+  @saved.change((edit last) => saves.write_new_game(fresh, given_up, edit last))
 }
 
 // Saves the game that's on show if none has been saved, so that a plan for it outlasts a reload.
@@ -51,32 +52,32 @@ pub fn reply() -> Bool {
 
 // Changes the computer's skill, or returns false if that's refused.
 pub fn change_skill(skill: Skill) -> Bool {
-  claim Contest.change_skill(skill: skill) called
+  claim saves.write_skill(skill: skill) called
 
   shown = copy @contest
   keep_unsaved_game()
-  @saved.change((edit last) => shown.change_skill(skill, edit last))
+  @saved.change((edit last) => saves.write_skill(shown, skill, edit last))
 }
 
 // Begins a try after this many moves, or returns false if it's refused.
 pub fn begin_try(count: Size) -> Bool {
-  claim Contest.begin_try called
+  claim saves.write_try called
 
   shown = copy @contest
-  @saved.change((edit last) => shown.begin_try(count, edit last))
+  @saved.change((edit last) => saves.write_try(shown, count, edit last))
 }
 
 // Goes back to the first game, or returns false if that's refused.
 pub fn leave_try() -> Bool {
-  claim Contest.leave_try called
+  claim saves.write_first_game called
 
   shown = copy @contest
-  @saved.change((edit last) => shown.leave_try(edit last))
+  @saved.change((edit last) => saves.write_first_game(shown, edit last))
 }
 
 // Returns false if another tab has changed the game, and this one hadn't heard yet.
 fn save(next: Contest) -> Bool {
-  claim Contest.save_over(next) called
+  claim saves.write_move(next) called
 
-  @saved.change((edit last) => next.save_over(edit last))
+  @saved.change((edit last) => saves.write_move(next, edit last))
 }

@@ -1,3 +1,4 @@
+import ./contest { Contest }
 import ./game { Game, Seed }
 import ./mineral { Mineral }
 import ./record { Record }
@@ -39,4 +40,8 @@ pub fn finished_record(seed: Seed, picks: [u8]) -> Record {
   }
 
   record
+}
+
+pub fn resume(saved: Record?) -> Contest {
+  Contest.resumed(saved else panic("a game is saved")) else panic("it's legal")
 }
