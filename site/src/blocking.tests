@@ -54,7 +54,7 @@ test "a mover that must rest blocks either waiting snail's segments, in play and
   expect open_record(record).texts(css(".{panel} .choice")).join(", ") == moves
 
   var whole = copy record
-  while whole.game_after(whole.moves.size).moves().first() is some(tile) { whole.moves.push(tile) }
+  while whole.last_position().moves().first() is some(tile) { whole.moves.push(tile) }
   tab = open_record(whole)
   tab.type("Drag to look back", "{record.moves.size}")
   expect tab.texts(css(".{panel} .choice")).join(", ") == moves

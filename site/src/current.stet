@@ -60,11 +60,11 @@ pub fn change_skill(skill: Skill) -> Bool {
 }
 
 // Begins a try after this many moves, or returns false if it's refused.
-pub fn begin_try(count: Size) -> Bool {
+pub fn begin_try(moves_before: Size) -> Bool {
   claim saves.write_try called
 
   shown = copy @contest
-  @saved.change((edit last) => saves.write_try(shown, count, edit last))
+  @saved.change((edit last) => saves.write_try(shown, moves_before, edit last))
 }
 
 // Goes back to the first game, or returns false if that's refused.

@@ -128,7 +128,7 @@ test "only a new game loses a saved turn, and every tab shows the saved game" {
     now = saved_game(tab) else panic("a game is saved")
     expect deed == :new_game or (now.seed == before.seed and now.moves.starts_with(before.moves))
 
-    game = now.game_after(now.moves.size)
+    game = now.last_position()
     for shown in tabs {
       expect shown.texts(css(".seed")) == ["Seafloor {now.seed}"]
       expect label(shown, ".snail.brass:not(.imagined)") == "Brass, at {game.brass.tile.name()}"

@@ -11,8 +11,8 @@ var looking_back_to: Int? = none
 pub live record = current.contest.record
 pub live moves_shown = @looking_back_to else @record.moves.size
 
-pub live game = if @looking_back_to is some(count) {
-  @record.game_after(count)
+pub live game = if @looking_back_to is some(moves_before) {
+  @record.game_after(moves_before)
 } else {
   current.contest.game
 }
@@ -25,8 +25,8 @@ pub live shows_final_position = @game.is_over()
 
 pub live reasoning = @record.reasoning_after(@moves_shown)
 
-pub fn look_back_to(count: Int) {
-  if @is_finished and 0 <= count <= @record.moves.size { @looking_back_to = count }
+pub fn look_back_to(moves_before: Int) {
+  if @is_finished and 0 <= moves_before <= @record.moves.size { @looking_back_to = moves_before }
 }
 
 // Drops what was about the last position, including any question, once that has been replaced.

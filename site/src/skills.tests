@@ -176,7 +176,7 @@ test "whatever two tabs do, no pick makes a move, and each reply is that of the 
     } else {
       wait(600ms)
       if saved_game(tab) != before {
-        choice = opponent.weigh(before.game_after(before.moves.size), skill)[0].tile
+        choice = opponent.weigh(before.last_position(), skill)[0].tile
         expect saved_game(tab)?.moves == before.moves + [choice]
         repliers.add(skill)
       }

@@ -1,5 +1,5 @@
 // The game in progress, with its record and who plays it. saves.stet says when it may be saved.
-import ./game { Game, Seed, is_one_move_on, turn_count }
+import ./game { Game, Seed, is_one_move_on, move_count }
 import ./opponent { Skill }
 import ./record { Record, replay, side_of }
 import ./tile { Tile }
@@ -95,11 +95,13 @@ pub fn Contest.offers_skills(self) -> Bool {
 }
 
 // Whether a try can begin after this many moves, which is wherever a person was to move.
-pub fn Contest.offers_try(self, count: Size) -> Bool {
+pub fn Contest.offers_try(self, moves_before: Size) -> Bool {
   claim result
-    == (@record.moves.size == 40 and count < 40 and (@record.skill is none or count % 2 == 0))
+    == (@record.moves.size == 40
+      and moves_before < 40
+      and (@record.skill is none or moves_before % 2 == 0))
 
-  @game.is_over() and count < 2 * turn_count and @record.is_person(side_of(count))
+  @game.is_over() and moves_before < move_count and @record.is_person(side_of(moves_before))
 }
 
 fn Contest.advance(edit self, tile: Tile) {

@@ -10,6 +10,9 @@ import ./tile { Heading, Tile }
 // Each snail takes this many turns.
 pub const turn_count = 20
 
+// A whole game has this many moves, counting each rest as one.
+pub const move_count = 2 * turn_count
+
 pub table Side | label: Str {
   brass        | "Brass"
   steel        | "Steel"

@@ -1,7 +1,7 @@
 // The moves on which a finished game turned, in the Ancient's opinion.
-import ./game { Game, Side, turn_count }
+import ./game { Game, Side, move_count, turn_count }
 import ./opponent { true_merit }
-import ./record { Record, replay }
+import ./record { Record, number_of, replay }
 import ./tile { Tile }
 
 // Like a merit, a cost is in hundredths of a warm turn.
@@ -26,10 +26,10 @@ spec fn cost_of(record: Record, moves_before: Int) -> Int? {
 // Whether it names the move that was made, the legal move that the Ancient would make, and the
 // cost.
 spec fn is_fair(record: Record, judgment: Judgment) -> Bool {
-  at = judgment.moves_before
-  at < record.moves.size
-    and judgment.taken == record.moves[at]
-    and replay(Game(record.seed), record.moves[..at]) is some(game)
+  moves_before = judgment.moves_before
+  moves_before < record.moves.size
+    and judgment.taken == record.moves[moves_before]
+    and replay(Game(record.seed), record.moves[..moves_before]) is some(game)
     and game.moves().has(judgment.taken)
     and game.moves().has(judgment.better)
     and judgment.better == opponent.weigh(game, :ancient)[0].tile
@@ -56,18 +56,18 @@ pub fn turning_points(record: Record, side: Side) -> List<Judgment> {
 
   // A costly move is left out only if three others come before it.
   claim every turn in 0..20 {
-    at = 2 * turn + if side == :brass { 0 } else { 1 }
-    if is_listed and cost_of(record, at) is some(cost) and cost >= 50 {
-      (any point in result { point.moves_before == at })
-        or (result.size == 3 and every point in result { outranks(point, cost, at) })
+    moves_before = 2 * turn + if side == :brass { 0 } else { 1 }
+    if is_listed and cost_of(record, moves_before) is some(cost) and cost >= 50 {
+      (any point in result { point.moves_before == moves_before })
+        or (result.size == 3 and every point in result { outranks(point, cost, moves_before) })
     }
   }
 
   // Nobody is told that the move they made was the better one.
   claim every point in result { point.better != point.taken }
 
-  if record.moves.size != 2 * turn_count or not record.is_person(side) { return [] }
-  costliest(List.filled_by(turn_count, i => judge(record, 2 * i + Int(side))))
+  if record.moves.size != move_count or not record.is_person(side) { return [] }
+  costliest(List.filled_by(turn_count, i => judge(record, number_of(side, i + 1))))
 }
 
 fn judge(record: Record, moves_before: Size) -> Judgment {

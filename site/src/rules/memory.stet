@@ -1,7 +1,7 @@
 // Which segments gave each move, and what came of each meal.
 import ./foresight
 import ./game { Game, Seed }
-import ./record { Record, replay }
+import ./record { Record, number_of, replay, side_of, turn_of }
 import ./shell { hatchling_size }
 import ./tile { Tile }
 
@@ -45,7 +45,7 @@ pub fn sources_of(record: Record, moves_before: Size) -> List<Int> {
 
 // What came of that move's meal, in the rest of the game.
 pub fn fate_of(record: Record, moves_before: Size) -> Fate {
-  require moves_before < record.moves.size == 2 * game.turn_count
+  require moves_before < record.moves.size == game.move_count
 
   // It was used on just the turns whose moves it gave, of all that its snail took.
   spec grazed = moves_before / 2 + 1
@@ -60,11 +60,11 @@ pub fn fate_of(record: Record, moves_before: Size) -> Fate {
 
   claim (result == :too_late) == (grazed + 5 > 20)
 
-  index = hatchling_size + moves_before / 2
+  index = shell.index_grazed_on(turn_of(moves_before))
   season = foresight.season_of(index) else return :too_late
   var turns = List<Int>()
   for turn in season.first..=season.last {
-    if sources_of(record, 2 * (turn - 1) + moves_before % 2).has(index) { turns.push(turn) }
+    if sources_of(record, number_of(side_of(moves_before), turn)).has(index) { turns.push(turn) }
   }
 
   if turns.is_empty() { :unused } else { :used(turns) }
@@ -76,7 +76,7 @@ pub proof fn is_that_turns_meal(seed: Seed, moves: [Tile], moves_before: Size) {
   require moves_before < moves.size and replay(Game(seed), moves) is not none
 
   spec index = hatchling_size + moves_before / 2
-  claim shell.grazed_on(index) == record.turn_of(moves_before)
+  claim shell.grazed_on(index) == turn_of(moves_before)
   claim replay(Game(seed), moves[..moves_before]) is some(then)
     and replay(Game(seed), moves) is some(now)
     and now.snail(then.mover()).shell.segments[index] == then.floor.at(moves[moves_before])

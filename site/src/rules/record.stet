@@ -1,7 +1,7 @@
 // A game written down. Everything else about it can be worked out again from this.
 import json { Json }
 
-import ./game { Game, Seed, Side }
+import ./game { Game, Seed, Side, turn_count }
 import ./opponent { Appraisal, Skill }
 import ./tile { Tile }
 
@@ -42,12 +42,20 @@ pub fn Record.first(self) -> Record? {
 // Whether a person plays this side.
 pub fn Record.is_person(self, side: Side) -> Bool { side == :brass or @skill is none }
 
-// Who makes the move that comes after this many others, and on which of their turns.
+// A move's number is how many moves came before it, by both snails, and is called `moves_before`.
+// The position in which it's made has the same number. These convert it to and from a side's turn.
 pub fn side_of(moves_before: Size) -> Side {
   if moves_before % 2 == 0 { :brass } else { :steel }
 }
 
 pub fn turn_of(moves_before: Size) -> Int { moves_before / 2 + 1 }
+
+pub fn number_of(side: Side, turn: Int) -> Size {
+  require 1 <= turn <= turn_count
+  claim side_of(result) == side and turn_of(result) == turn
+
+  2 * (turn - 1) + Int(side)
+}
 
 pub proof fn moves_are_numbered(game: Game, moves_before: Size) {
   require game.moves_made() == moves_before
@@ -64,14 +72,14 @@ pub spec fn replay(start: Game, moves: [Tile]) -> Game? {
   if before.moves().has(last) { before.after(last) } else { none }
 }
 
-// The game after the first `count` moves, or none if any of them is illegal.
-pub fn Record.replayed(self, count: Size) -> Game? {
-  require count <= @moves.size
-  claim identical(result, replay(Game(@seed), @moves[..count]))
+// The game after this many moves, or none if any of them is illegal.
+pub fn Record.replayed(self, moves_before: Size) -> Game? {
+  require moves_before <= @moves.size
+  claim identical(result, replay(Game(@seed), @moves[..moves_before]))
 
   var replayed = Game(@seed)
-  for at, tile in @moves[..count] {
-    invariant identical(some(replayed), replay(Game(@seed), @moves[..at]))
+  for done, tile in @moves[..moves_before] {
+    invariant identical(some(replayed), replay(Game(@seed), @moves[..done]))
 
     if not replayed.moves().has(tile) { return none }
     replayed = replayed.after(tile)
@@ -81,21 +89,24 @@ pub fn Record.replayed(self, count: Size) -> Game? {
 }
 
 // The same, for a record that's known to be legal.
-pub fn Record.game_after(self, count: Size) -> Game {
-  require count <= @moves.size
-  claim identical(some(result), replay(Game(@seed), @moves[..count]))
+pub fn Record.game_after(self, moves_before: Size) -> Game {
+  require moves_before <= @moves.size
+  claim identical(some(result), replay(Game(@seed), @moves[..moves_before]))
 
-  @replayed(count) else panic("a record has only legal moves")
+  @replayed(moves_before) else panic("a record has only legal moves")
 }
 
-// The meals that the computer weighed on its last turn among the first `count` moves. The one that
-// it took comes first, though the skill that it has now might have taken another.
-pub fn Record.reasoning_after(self, count: Size) -> List<Appraisal> {
-  require count <= @moves.size
-  spec latest = count / 2 * 2 - 1
+// The game after all of the moves so far.
+pub fn Record.last_position(self) -> Game { @game_after(@moves.size) }
+
+// The meals that the computer weighed on its last turn before this position. The one that it took
+// comes first, though the skill that it has now might have taken another.
+pub fn Record.reasoning_after(self, moves_before: Size) -> List<Appraisal> {
+  require moves_before <= @moves.size
+  spec latest = moves_before / 2 * 2 - 1
 
   // It lists each move that there was, with figures that don't depend on the skill.
-  claim if @skill is not none and count >= 2 {
+  claim if @skill is not none and moves_before >= 2 {
     replay(Game(@seed), @moves[..latest]) is some(before)
       and (every tile in before.moves() {
         any weighed in result { weighed.tile == tile }
@@ -109,19 +120,22 @@ pub fn Record.reasoning_after(self, count: Size) -> List<Appraisal> {
   }
 
   skill = @skill else return []
-  if count < 2 { return [] }
-  moves_before = count - count % 2 - 1
-  taken = @moves[moves_before]
-  opponent.weigh(@game_after(moves_before), skill).sorted_by(weighed => weighed.tile != taken)
+
+  // Steel moves second, so whoever is to move, its last reply was on the turn before.
+  turn = turn_of(moves_before) - 1
+  if turn == 0 { return [] }
+  reply = number_of(:steel, turn)
+  taken = @moves[reply]
+  opponent.weigh(@game_after(reply), skill).sorted_by(weighed => weighed.tile != taken)
 }
 
 // Every start of a legal game is legal, and each shell has only grown at its lip since then.
-pub proof fn only_grows(start: Game, moves: [Tile], count: Size) {
-  require count <= moves.size and replay(start, moves) is not none
-  claim replay(start, moves[..count]) is some(before)
+pub proof fn only_grows(start: Game, moves: [Tile], moves_before: Size) {
+  require moves_before <= moves.size and replay(start, moves) is not none
+  claim replay(start, moves[..moves_before]) is some(before)
     and replay(start, moves) is some(after)
     and before.brass.shell.segments.is_prefix_of(after.brass.shell.segments)
     and before.steel.shell.segments.is_prefix_of(after.steel.shell.segments)
 
-  if count < moves.size { only_grows(start, moves[..moves.size - 1], count) }
+  if moves_before < moves.size { only_grows(start, moves[..moves.size - 1], moves_before) }
 }

@@ -105,8 +105,8 @@ pub fn write_skill(shown: Contest, skill: Skill, edit saved: Record?) -> Bool {
 }
 
 // Writes a try over this game. Returns false if none is offered there, or another game is saved.
-pub fn write_try(shown: Contest, count: Size, edit saved: Record?) -> Bool {
-  claim result == (shown.offers_try(count) and old saved == shown.record)
+pub fn write_try(shown: Contest, moves_before: Size, edit saved: Record?) -> Bool {
+  claim result == (shown.offers_try(moves_before) and old saved == shown.record)
   claim result or saved == old saved
 
   // What's saved opens exactly as the game stood, with the same opponent, and a person to move.
@@ -114,9 +114,12 @@ pub fn write_try(shown: Contest, count: Size, edit saved: Record?) -> Bool {
     saved is some(now)
       and now.seed == shown.record.seed
       and now.skill == shown.record.skill
-      and now.moves == shown.record.moves[..count]
+      and now.moves == shown.record.moves[..moves_before]
       and Contest.resumed(now) is some(tried)
-      and identical(some(tried.game), replay(Game(shown.record.seed), shown.record.moves[..count]))
+      and identical(
+        some(tried.game),
+        replay(Game(shown.record.seed), shown.record.moves[..moves_before]),
+      )
       and not tried.is_computers_turn()
   }
 
@@ -128,11 +131,11 @@ pub fn write_try(shown: Contest, count: Size, edit saved: Record?) -> Bool {
   // However stale this game is, no unfinished game is written over.
   claim if old saved is some(last) and last.moves.size < 40 { saved == last }
 
-  if saved != shown.record or not shown.offers_try(count) { return false }
-  proof record.only_grows(Game(shown.record.seed), shown.record.moves, count)
+  if saved != shown.record or not shown.offers_try(moves_before) { return false }
+  proof record.only_grows(Game(shown.record.seed), shown.record.moves, moves_before)
   saved = Record {
     ..shown.record,
-    moves: shown.record.moves[..count],
+    moves: shown.record.moves[..moves_before],
     first_game: shown.record.first_game else shown.record.moves,
   }
 

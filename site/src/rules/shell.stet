@@ -71,6 +71,9 @@ pub fn marked_on(turn: Size) -> [Int; marked_count] {
 // The turn on which a segment is grazed. It's below 1 for those that the snail hatched with.
 pub fn grazed_on(index: Size) -> Int { index - hatchling_size + 1 }
 
+// The position of the segment that's grazed on a turn.
+pub fn index_grazed_on(turn: Size) -> Int { turn + hatchling_size - 1 }
+
 // The turns that the page promises for a segment are exactly those on which it's marked.
 pub proof fn comes_round_on_time(shell: Shell, index: Size) {
   claim shell.is_marked(index) == (first_turn_of(index) <= shell.turn() <= last_turn_of(index))

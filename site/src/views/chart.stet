@@ -1,6 +1,6 @@
 // Each snail's score as a finished game went on, with a flag for each turning point.
 import ../review
-import ../rules/game { Game, Side, turn_count }
+import ../rules/game { Game, Side, move_count, turn_count }
 import ../rules/hindsight { Judgment }
 import ../rules/snail { Snail }
 import ../session
@@ -22,12 +22,12 @@ pub view Chart(last: Game) {
       }
       <text class="turn first" y="100%" dy="14">"Turn"</text>
       for turn in 5..=turn_count by 5 {
-        <text class="turn" x="{across(2 * turn)}%" y="100%" dy="14">{turn}</text>
+        <text class="turn" x="{across(turn, turn_count)}%" y="100%" dy="14">{turn}</text>
       }
       <line
         class="cursor"
-        x1="{across(session.moves_shown)}%"
-        x2="{across(session.moves_shown)}%"
+        x1="{across(session.moves_shown, move_count)}%"
+        x2="{across(session.moves_shown, move_count)}%"
         y2="100%"
       />
       <svg viewBox="0 {turn_count - @top} {turn_count} {@top}" preserveAspectRatio="none">
@@ -56,13 +56,13 @@ pub view Chart(last: Game) {
 
 // Each side has its own row of flags, since both may have a turning point on one turn.
 view Flag(point: Judgment, snail: Snail, top: Int) {
-  x = across(2 * point.turn())
+  x = across(point.turn(), turn_count)
   y = down(snail.trail[..point.turn()].count(tile => tile.is_beside_vent()), top)
   row = if point.side() == :brass { -4 } else { -19 }
 
   // A number leans away from one on the next turn, or the one before.
-  gaps = (review.turning_points else []).map(other => point.moves_before - other.moves_before)
-  lean = 2 * gaps.filter(gap => gap.abs() == 2).sum()
+  same_row = (review.turning_points else []).filter(other => other.side() == point.side())
+  lean = 4 * same_row.map(other => point.turn() - other.turn()).filter(gap => gap.abs() == 1).sum()
 
   <g class="flag {point.side().name}">
     <line x1="{x}%" x2="{x}%" y1={row + 2} y2="{y}%"/>
@@ -71,7 +71,7 @@ view Flag(point: Judgment, snail: Snail, top: Int) {
   </g>
 }
 
-fn across(moves: Int) -> F64 { 100.0 * F64(moves) / F64(2 * turn_count) }
+fn across(part: Int, whole: Int) -> F64 { 100.0 * F64(part) / F64(whole) }
 
 fn down(warmth: Int, top: Int) -> F64 { 100.0 * F64(top - warmth) / F64(top) }
 

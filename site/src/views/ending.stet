@@ -12,13 +12,13 @@ import ./look_back { Commentary, Scrubber }
 import ./turning_points { TurningPoints }
 
 pub view Ending(on.new_game) {
-  live last = session.record.game_after(session.record.moves.size)
+  live last = session.record.last_position()
 
   <div class="verdict" role="status">
     <h2>{headline(@last)}</h2>
     <p>"Turns beside the vent: Brass {@last.brass.warmth()}, Steel {@last.steel.warmth()}"</p>
     if session.record.first() is some(first) {
-      before = first.game_after(first.moves.size)
+      before = first.last_position()
       <p>"In the first game: Brass {before.brass.warmth()}, Steel {before.steel.warmth()}"</p>
     }
   </div>

@@ -2,7 +2,7 @@
 import icons { Icon }
 
 import ../review { Recollection }
-import ../rules/game { turn_count }
+import ../rules/game { move_count }
 import ../rules/memory { Fate }
 import ../rules/shell
 import ../session
@@ -25,7 +25,7 @@ pub view Scrubber() {
       <input
         type="range"
         min="0"
-        max={2 * turn_count}
+        max={move_count}
         value={session.moves_shown}
         on.input={session.look_back_to(value)}
       />
@@ -33,7 +33,7 @@ pub view Scrubber() {
     <button
       class="icon"
       aria-label="Next move"
-      aria-disabled={session.moves_shown == 2 * turn_count}
+      aria-disabled={session.moves_shown == move_count}
       on.click={session.look_back_to(session.moves_shown + 1)}
     >
       <Icon name={icons.chevron_right}/>
