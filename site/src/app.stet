@@ -17,7 +17,7 @@ import ./turns
 import ./views/board { Board, Legend }
 import ./views/choices { Choices }
 import ./views/controls { Controls }
-import ./views/ending { Ending, Keepsake }
+import ./views/ending { Ending }
 import ./views/help { Help }
 import ./views/masthead { Masthead }
 import ./views/musings { MealNote, Reasoning }
@@ -72,7 +72,7 @@ view Page() {
         </div>
         <Legend/>
       </div>
-      for side in Side.all { <Player side={side}/> }
+      for side in Side.all { <Panel side={side}/> }
       if session.is_finished {
         <section class="desk" aria-label="The result">
           <Ending on.new_game={@is_setting_up = true}/>
@@ -86,41 +86,4 @@ view Page() {
     <dialog.ConfirmDialog/>
     <tooltips.Tooltips/>
   </div>
-}
-
-view Player(side: Side) {
-  live is_planning = side == planning.planner
-  live plan = if @is_planning { planning.plan } else { Plan(session.game, side) }
-
-  <Panel
-    side={side}
-    snail={session.game.snail(side)}
-    plan={@plan}
-    next_meal={if @is_planning { planning.eyed_meal } else { none }}
-    sources={if review.last_move is some(move) and move.side == side { move.sources } else { [] }}
-    is_moving={session.game.mover() == side and not session.shows_final_position}
-    has_won={session.game.outcome() == :won(side)}
-  >
-    view player() {
-      if side == :steel and turns.offers_skills and session.record.skill is some(skill) {
-        <SkillPicker chosen={skill}/>
-      } else {
-        {player_name(side)}
-      }
-    }
-    if @plan.snail.trail.size < game.turn_count { <Choices plan={@plan} side={side}/> }
-    if session.shows_final_position {
-      <Keepsake snail={@plan.snail}/>
-    } else if side == :steel and session.record.skill is not none {
-      <Reasoning/>
-    } else if not session.is_finished {
-      <MealNote side={side}/>
-    }
-  </Panel>
-}
-
-fn player_name(side: Side) -> Str {
-  skill = session.record.skill
-    else return if side == :brass { "First player" } else { "Second player" }
-  if side == :brass { "You" } else { skill.label }
 }

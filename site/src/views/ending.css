@@ -1,7 +1,6 @@
 .verdict { align-self: center; animation: surface 700ms ease-out }
 h2 { margin: 0; color: var(--route); font: 700 1.6rem var(--font-heading) }
 p { margin: 0; color: #9db2c1; font-size: 0.85rem }
-.keepsake { padding: 0 1rem 1.5rem; font: italic 1.1rem var(--font-heading); text-align: center }
 
 .again { display: grid; align-content: center; gap: 0.4rem }
 .primary { font-size: 1.05rem; font-weight: 700 }
@@ -16,5 +15,4 @@ p { margin: 0; color: #9db2c1; font-size: 0.85rem }
 
 @media (max-width: 60rem) {
   .verdict { text-align: center }
-  .keepsake { grid-row: 2 / 4; align-self: center; padding: 0 }
 }

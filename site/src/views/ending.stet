@@ -46,14 +46,3 @@ fn headline(last: Game) -> Text {
     else => "The vent is shared"
   }
 }
-
-// A line to go under a finished shell.
-pub view Keepsake(snail: Snail) {
-  live meals = snail.shell.segments[shell.hatchling_size..].map(meal => meal.heading)
-  live favorite = Heading.all.max_by(heading => @meals.count(meal => meal == heading)) else :east
-
-  <p class="keepsake">
-    "This shell remembers {@meals.size} meals, "
-    "and {@meals.count(meal => meal == @favorite)} of them were {mineral.ore(@favorite)}."
-  </p>
-}

@@ -64,6 +64,14 @@ small {
 .whorls { flex: 1 1 0; min-height: 6rem; position: relative }
 .whorls :global(svg) { position: absolute; inset: 0 }
 
+.keepsake {
+  margin: 0;
+  padding: 0 1rem 1.5rem;
+  color: #9db2c1;
+  font: italic 1.1rem var(--font-heading);
+  text-align: center;
+}
+
 /* The margin is for the turn labels, which don't shrink with the shell. */
 @media (width > 60rem) {
   .whorls { container: whorls / size; margin-block: 0.25rem }
@@ -83,5 +91,6 @@ small {
 
   .tally, .panel > :global(.musing) { grid-column: 1 / -1 }
   .whorls { grid-row: 2 / 4; min-height: 12.5rem }
+  .keepsake { grid-row: 2 / 4; align-self: center; padding: 0 }
   h2, .score { font-size: 1.2rem }
 }
