@@ -4,26 +4,19 @@ import widgets/tooltips
 import ./current
 import ./keys
 import ./pauses
-import ./planning
-import ./review
 import ./routes
 import ./rules/contest { Contest }
 import ./rules/game { Side }
-import ./rules/plan { Plan }
 import ./rules/saves
 import ./session
 import ./sound
-import ./turns
 import ./views/board { Board, Legend }
-import ./views/choices { Choices }
 import ./views/controls { Controls }
 import ./views/ending { Ending }
 import ./views/help { Help }
 import ./views/masthead { Masthead }
-import ./views/musings { MealNote, Reasoning }
 import ./views/new_game { NewGame }
 import ./views/panel { Panel }
-import ./views/skill_picker { SkillPicker }
 import ./views/snow { Snow }
 import ./views/status { Status }
 import ./views/timeline { Timeline }

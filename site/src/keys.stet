@@ -2,7 +2,6 @@
 import widgets/shortcuts { Command }
 
 import ./planning
-import ./session
 import ./turns
 
 pub type Order = follow(slot: Int) | rest | go | back | clear | suggest

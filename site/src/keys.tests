@@ -1,4 +1,4 @@
-import test_tabs { css, wait }
+import test_tabs { css }
 
 import ./games { blocked_position }
 import ./page { advice, label, open_game, open_record }

@@ -5,7 +5,6 @@ import ../planning
 import ../rules/game { Side }
 import ../rules/mineral { Mineral }
 import ../rules/plan { Plan }
-import ../session
 import ./gem { GemIcon }
 
 pub const rest_label = "Blocked: rest here"

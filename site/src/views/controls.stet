@@ -3,7 +3,6 @@ import icons { Icon }
 
 import ../planning
 import ../rules/plan { Step }
-import ../session
 import ../turns
 
 pub view Controls() {

@@ -1,10 +1,6 @@
 // The result of a finished game, and a way to look back through it.
 import ../pauses
 import ../rules/game { Game }
-import ../rules/mineral
-import ../rules/shell
-import ../rules/snail { Snail }
-import ../rules/tile { Heading }
 import ../session
 import ../starting
 import ./chart { Chart }

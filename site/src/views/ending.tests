@@ -6,6 +6,7 @@ import ../page {
   take_step,
 }
 import ../rules/record { Record }
+import ../rules/tile
 
 with test_tabs
 

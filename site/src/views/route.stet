@@ -2,7 +2,6 @@
 import ../planning
 import ../rules/plan { Step }
 import ../rules/tile { Tile }
-import ../session
 import ./geometry
 
 pub view Route() {

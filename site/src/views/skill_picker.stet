@@ -3,7 +3,6 @@ import widgets/menus
 
 import ../keys
 import ../rules/opponent { Skill }
-import ../session
 import ../turns
 
 pub view SkillPicker(chosen: Skill) {
