@@ -2,7 +2,7 @@
 // turns when it's playable, from wherever the snail can be by then, and less the longer that takes.
 import ./game { turn_count }
 import ./mineral { Mineral }
-import ./shell { first_turn_of, last_turn_of, marked_count, whorl }
+import ./shell { first_turn_of, marked_count, whorl }
 import ./snail { Snail }
 import ./tile { Tile }
 
@@ -130,21 +130,6 @@ fn best_path(coming: [Mineral], tile: Tile, wait: Int, turns_left: Int) -> Int {
   }
 
   best else (worth_of_turn(tile, wait) + best_path(coming, tile, wait + 1, turns_left))
-}
-
-// The first and last turns on which a segment is playable, within the game.
-pub data Season { first: Int, last: Int }
-
-pub fn season_of(index: Size) -> Season? {
-  claim every turn in 1..=turn_count {
-    (result is some(season) and season.first <= turn <= season.last)
-      == (first_turn_of(index) <= turn <= last_turn_of(index))
-  }
-
-  claim if result is some(season) { 1 <= season.first <= season.last <= turn_count }
-
-  if first_turn_of(index) > turn_count { return none }
-  Season { first: max(first_turn_of(index), 1), last: min(last_turn_of(index), turn_count) }
 }
 
 // How much the snail's newest segment adds to its outlook.

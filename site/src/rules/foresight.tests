@@ -36,8 +36,3 @@ test "on the last turn, only that turn counts" (seed: Seed) {
   can_score = snail.moves(none).any(tile => tile.is_beside_vent())
   expect outlook(snail) == if can_score { 100 } else { 0 }
 }
-
-expect season_of(0) == Season { first: 1, last: 1 }
-expect season_of(7) == Season { first: 6, last: 8 }
-expect season_of(21) == Season { first: 20, last: 20 }
-expect season_of(22) is none

@@ -1,5 +1,4 @@
 // Which segments gave each move, and what came of each meal.
-import ./foresight
 import ./game { Game, Seed }
 import ./record { Record, number_of, replay, side_of, turn_of }
 import ./shell { hatchling_size }
@@ -61,7 +60,7 @@ pub fn fate_of(record: Record, moves_before: Size) -> Fate {
   claim (result == :too_late) == (grazed + 5 > 20)
 
   index = shell.index_grazed_on(turn_of(moves_before))
-  season = foresight.season_of(index) else return :too_late
+  season = shell.season_of(index) else return :too_late
   var turns = List<Int>()
   for turn in season.first..=season.last {
     if sources_of(record, number_of(side_of(moves_before), turn)).has(index) { turns.push(turn) }

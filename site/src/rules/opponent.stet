@@ -3,9 +3,10 @@
 import json { Json }
 import random
 
-import ./foresight { Season, outlook, shell_worth, warm_turn }
+import ./foresight { outlook, shell_worth, warm_turn }
 import ./game { Game, Outcome, Side }
 import ./mineral { Mineral }
+import ./shell { Season }
 import ./tile { Tile }
 
 // `depth` counts the turns of both snails. `haze` is the most that it may misjudge a move by.
@@ -74,7 +75,7 @@ pub spec fn describes_its_meal(appraisal: Appraisal, game: Game) -> Bool {
   fed = game.after(appraisal.tile).snail(game.mover())
   newest = fed.shell.segments.size - 1
   appraisal.meal == fed.shell.segments[newest]
-    and appraisal.season == foresight.season_of(newest)
+    and appraisal.season == shell.season_of(newest)
     and appraisal.worth == shell_worth(fed, newest + 1) - shell_worth(fed, newest)
 }
 
@@ -132,7 +133,7 @@ fn appraise(game: Game, tile: Tile, skill: Skill) -> Appraisal {
   Appraisal {
     tile,
     meal: game.floor.at(tile),
-    season: foresight.season_of(game.snail(game.mover()).shell.lip()),
+    season: shell.season_of(game.snail(game.mover()).shell.lip()),
     worth: foresight.worth_of_last_meal(next.snail(game.mover())),
     merit: misjudgment(game.brass.trail.size, tile, skill)
       - search(next, skill.depth - 1, -unbounded, unbounded),

@@ -1,4 +1,5 @@
 // A shell is the ordered record of what a snail has grazed, and the source of all its moves.
+import ./game { turn_count }
 import ./mineral { Mineral }
 
 // The number of segments in one turn of the spiral.
@@ -54,6 +55,21 @@ pub fn Shell.marked(self) -> [Mineral] {
 pub fn first_turn_of(index: Size) -> Int { index - 1 }
 
 pub fn last_turn_of(index: Size) -> Int { index + 1 }
+
+// The first and last turns on which a segment is playable, within the game.
+pub data Season { first: Int, last: Int }
+
+pub fn season_of(index: Size) -> Season? {
+  claim every turn in 1..=turn_count {
+    (result is some(season) and season.first <= turn <= season.last)
+      == (first_turn_of(index) <= turn <= last_turn_of(index))
+  }
+
+  claim if result is some(season) { 1 <= season.first <= season.last <= turn_count }
+
+  if first_turn_of(index) > turn_count { return none }
+  Season { first: max(first_turn_of(index), 1), last: min(last_turn_of(index), turn_count) }
+}
 
 // The turn that a snail with this shell takes next, counting from 1.
 pub fn Shell.turn(self) -> Int { @lip() - hatchling_size + 1 }

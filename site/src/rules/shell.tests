@@ -13,3 +13,8 @@ test "a meal is marked five, six and seven turns after it's grazed" {
 
   expect turns == [6, 7, 8]
 }
+
+expect season_of(0) == Season { first: 1, last: 1 }
+expect season_of(7) == Season { first: 6, last: 8 }
+expect season_of(21) == Season { first: 20, last: 20 }
+expect season_of(22) is none

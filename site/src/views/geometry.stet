@@ -45,6 +45,9 @@ pub fn spiral_band(youngest: Int, oldest: Int) -> Text {
   "M{(outer + inner).map(point => point.text()).join("L")}Z"
 }
 
+// A segment of age 0, which is turned and shrunk to draw any other.
+pub const segment_outline: Text = spiral_band(0, 0)
+
 // The fine ridges across a segment of age 0.
 pub fn growth_lines() -> Text {
   var path = ""

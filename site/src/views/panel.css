@@ -89,7 +89,7 @@ small {
     padding-block: 0.5rem;
   }
 
-  .tally, .panel > :global(.musing) { grid-column: 1 / -1 }
+  .tally, .panel > :global(.panel-note) { grid-column: 1 / -1 }
   .whorls { grid-row: 2 / 4; min-height: 12.5rem }
   .keepsake { grid-row: 2 / 4; align-self: center; padding: 0 }
   h2, .score { font-size: 1.2rem }

@@ -12,7 +12,7 @@ import ../rules/tile { Heading }
 import ../session
 import ../turns
 import ./choices { Choices }
-import ./musings { MealNote, Reasoning }
+import ./meal_notes { MealNote, Reasoning }
 import ./skill_picker { SkillPicker }
 import ./spiral { Spiral }
 

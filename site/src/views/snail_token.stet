@@ -3,8 +3,6 @@ import ../rules/game { Side }
 import ../rules/snail { Snail }
 import ./geometry
 
-const segment_outline: Text = geometry.spiral_band(0, 0)
-
 // A ghost shows where a plan would leave the snail.
 pub view SnailToken(snail: Snail, side: Side, is_ghost: Bool = false) {
   center = geometry.center_of(snail.tile)
@@ -34,7 +32,7 @@ pub view SnailToken(snail: Snail, side: Side, is_ghost: Bool = false) {
           age = snail.shell.lip() - index
           <path
             class="segment {mineral.heading.name}"
-            d={segment_outline}
+            d={geometry.segment_outline}
             transform="rotate({geometry.spiral_turn(age)}) scale({geometry.spiral_scale(F64(age))})"
           />
         }

@@ -1,13 +1,11 @@
 // A shell, drawn large. The lip stays at the bottom, and the shell turns as it grows, so the marked
 // segments are always in the same place, just inside the lip.
-import ../rules/foresight
 import ../rules/game { Side }
 import ../rules/mineral { Mineral }
-import ../rules/shell { Shell, whorl }
+import ../rules/shell { Shell, season_of, whorl }
 import ./gem { Gem }
 import ./geometry
 
-const segment_outline: Text = geometry.spiral_band(0, 0)
 const marked_outline: Text = geometry.spiral_band(whorl - 1, whorl + 1)
 const growth_lines: Text = geometry.growth_lines()
 
@@ -33,7 +31,7 @@ pub view Spiral(
           style.rotate="{geometry.spiral_turn(age)}deg"
           style.scale="{geometry.spiral_scale(F64(age))}"
         >
-          <path class="plate" d={segment_outline}/>
+          <path class="plate" d={geometry.segment_outline}/>
         </g>
       }
     </g>
@@ -58,7 +56,7 @@ type Stage = spent | marked | waiting | too_late | finished
 fn stage_of(shell: Shell, index: Size) -> Stage {
   if shell.turn() > game.turn_count { return :finished }
   if index < shell.first_marked() { return :spent }
-  if foresight.season_of(index) is none { return :too_late }
+  if season_of(index) is none { return :too_late }
   if shell.is_marked(index) { :marked } else { :waiting }
 }
 
@@ -77,7 +75,7 @@ view Segment(shell: Shell, index: Size, mineral: Mineral, is_planned: Bool, is_s
     style.rotate="{geometry.spiral_turn(age)}deg"
     style.scale="{geometry.spiral_scale(F64(age))}"
   >
-    <path class="plate" d={segment_outline}/>
+    <path class="plate" d={geometry.segment_outline}/>
     <path class="ribs" d={growth_lines}/>
     // The mineral is turned back by as much as its segment has turned, so it keeps its heading.
     <g
@@ -92,7 +90,7 @@ view Segment(shell: Shell, index: Size, mineral: Mineral, is_planned: Bool, is_s
 
 // The gap where the next segment will grow, and the turn on which each waiting one comes round.
 view Lip(shell: Shell, next_meal: Mineral?) {
-  <path class="gap" d={segment_outline}/>
+  <path class="gap" d={geometry.segment_outline}/>
   if next_meal is some(meal) {
     <g class="next-meal" transform="translate(0 80) scale(0.75)"><Gem mineral={meal}/></g>
   } else {
@@ -107,11 +105,7 @@ view Lip(shell: Shell, next_meal: Mineral?) {
       dy={if at.y > 0.0 { "0.65em" } else { "0" }}
       transform="translate({at.text()}) rotate({tilt})"
     >
-      if foresight.season_of(shell.lip() - age) is some(season) {
-        "turn {season.first}"
-      } else {
-        "too late"
-      }
+      if season_of(shell.lip() - age) is some(season) { "turn {season.first}" } else { "too late" }
     </text>
   }
 }

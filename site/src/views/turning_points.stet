@@ -1,13 +1,13 @@
 // Each person's costliest moves, and what the Ancient would have done instead.
 import ../review
-import ../rules/foresight
 import ../rules/game { Side }
 import ../rules/hindsight { Judgment }
+import ../rules/shell
 import ../rules/tile { Tile }
 import ../session
 import ./gem { GemIcon }
 import ./geometry
-import ./musings
+import ./wording
 
 pub view TurningPoints() {
   <div class="turning-points">
@@ -38,7 +38,7 @@ view Point(point: Judgment) {
     on.click={session.look_back_to(point.moves_before)}
   >
     <span>
-      <b>"Turn {point.turn()}"</b>" cost "<b>{musings.in_warm_turns(point.cost)}</b>" "
+      <b>"Turn {point.turn()}"</b>" cost "<b>{wording.in_warm_turns(point.cost)}</b>" "
     </span>
     <span class="taken">"{point.taken.name()} taken "</span>
     <span class="better">"{point.better.name()} better"</span>
@@ -61,8 +61,8 @@ view Alternative(tile: Tile, kind: Literal) {
     <span>
       <b class={kind}>"{tile.name()} {kind}: "</b>
       "{meal.movement()}, "
-      if foresight.season_of(session.game.snail(session.game.mover()).shell.lip()) is some(season) {
-        "for {musings.turns(season)}"
+      if shell.season_of(session.game.snail(session.game.mover()).shell.lip()) is some(season) {
+        "for {wording.turns(season)}"
       } else {
         "too late to come round"
       }

@@ -1,4 +1,4 @@
-.musing {
+.panel-note {
   display: flex;
   min-height: 4.3rem;
   font-size: 0.85rem;

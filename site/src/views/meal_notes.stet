@@ -1,17 +1,18 @@
 // What each player makes of a mineral: when it comes round, and for the computer, what it's worth.
 import ../planning
-import ../rules/foresight { Season }
 import ../rules/game { Side }
 import ../rules/mineral { Mineral }
 import ../rules/opponent { Appraisal }
+import ../rules/shell
 import ../session
 import ./gem { GemIcon }
+import ./wording
 
 // The meal that the player is looking at, or else the last one in their plan.
 pub view MealNote(side: Side) {
   live lip = planning.plan.snail.shell.lip()
 
-  <div class="musing meal-note">
+  <div class="panel-note meal-note">
     if side != planning.planner {
       <p class="muted">"It's {planning.planner.label}'s turn."</p>
     } else if planning.eyed_meal is some(meal) {
@@ -31,10 +32,10 @@ view Meal(meal: Mineral, index: Int) {
   <GemIcon mineral={meal}/>
   <p>
     "You'd graze {mineral.ore(meal.heading)}, "
-    if foresight.season_of(index) is some(season) {
+    if shell.season_of(index) is some(season) {
       "and could "
       <b>{meal.movement()}</b>
-      " on {turns(season)}."
+      " on {wording.turns(season)}."
     } else {
       "but the game ends before it comes round."
     }
@@ -43,11 +44,11 @@ view Meal(meal: Mineral, index: Int) {
 
 // The meals that the computer weighed on its last turn, beginning with the one that it chose.
 pub view Reasoning() {
-  <div class="musing reasoning">
+  <div class="panel-note reasoning">
     if session.reasoning.first() is some(chosen) {
       <p>
         if chosen.season is some(season) {
-          "It weighed these meals by the warmth that they should bring on {turns(season)}:"
+          "It weighed these meals by the warmth that they should bring on {wording.turns(season)}:"
         } else {
           "No meal can come round in time now, so it values none of them."
         }
@@ -70,16 +71,6 @@ view Weighed(appraisal: Appraisal, is_chosen: Bool) {
     if is_chosen { <span class="sr-only">"Chosen: "</span> }
     <span class.warm={appraisal.tile.is_beside_vent()}>"{appraisal.tile.name()} "</span>
     <GemIcon mineral={appraisal.meal}/>
-    <b>" +{in_warm_turns(appraisal.worth)}"</b>
+    <b>" +{wording.in_warm_turns(appraisal.worth)}"</b>
   </li>
-}
-
-pub fn in_warm_turns(worth: Int) -> Text { (F64(worth) / F64(foresight.warm_turn)).to_fixed(1) }
-
-pub fn turns(season: Season) -> Text {
-  if season.first == season.last {
-    "turn {season.first}"
-  } else {
-    "turns {season.first}–{season.last}"
-  }
 }
