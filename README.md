@@ -1,6 +1,10 @@
 # The Iron Shell Remembers
 
-A strategy game in a web page. Two iron-clad snails compete for the warmth of a deep-sea vent. Every mineral that a snail grazes is built into its spiral shell, and comes round five turns later as a move. You play the computer, at one of three skills, or a friend at the same screen.
+This is a strategy game in a web page. Two iron-clad snails, Brass and Steel, compete to spend the most turns beside a warm deep-sea vent. Every mineral that a snail grazes is built into its spiral shell, and later comes round as one of its moves. You play Brass, against the computer or a friend at the same screen.
+
+## Starting it
+
+The game is written in Stet, and needs Node 22.15 or later to build.
 
     stet run --watch    # serves it at http://127.0.0.1:8080
     stet test           # checks the code and runs its tests
@@ -8,163 +12,178 @@ A strategy game in a web page. Two iron-clad snails compete for the warmth of a 
     stet prove          # proves its claims
     stet release        # writes the site to site/dist
 
-It's written in Stet, whose pages are experimental. It needs Node 22.15 or later to build, and has only been tried in Chromium.
+## Your first two turns
 
-## How to play
+1. Press **New game**, choose the **Forager**, type 1 as the seafloor, and press **Start**.
+2. Pick the glowing tile D2, and then D3. That plans two steps, and nothing has moved yet. Brass's panel says "You'd graze sulfur, and could crawl east on turns 7–9."
+3. Press **Go to D2**. Steel replies by going to D6.
+4. Press **Go to D3**. Steel replies by going to D5.
 
-Pick a glowing tile to plan a step, and pick it again, or press **Go**, to take it. Or keep picking, to sketch up to eight turns. The shell grows along with the route, and **The turns ahead** shows what each turn will offer. **Suggest** finishes a plan with its warmest route. **How to play** has the rules and the keys.
+Both snails are now beside the vent, so the score is 1 to 1. It's turn 3, and the advice above the seafloor says "Brass, pick a glowing tile." **How to play** has the main rules and the keys.
 
-A second pick takes a plan's only step even if the snail would be blocked after it. The advice then says so, and names **Blocked: rest here**, which plans the rest, as R does.
+## What's proved and what's only tested
 
-The game and the plans are saved in the browser at every change. Every tab shows that one game, so a move or a new game in one is made in them all. There's one game at a time, apart from a try's first game.
+The sections below give each rule once, and say how it's checked.
 
-**Start** and **Retry** ask first if they'd drop a try's first game, or an unfinished game in which a move has been made, and the question says which. Otherwise they don't ask. Declining, which Enter and Escape both do, keeps the game and the plans, and goes back to them. The question is withdrawn if another tab changes the game. A tab that hasn't heard of a newer save goes by the saved game, and not the one that it was showing.
+A rule that's **proved** holds for every position. Its claims are in site/src/rules, apart from a few in app.stet and current.stet. The proofs take Stet's libraries as given, trust the browser to keep a save, and say nothing of how long anything takes.
 
-Under a light or a dark high-contrast theme, words and the chart take the theme's colors, and a thick ring marks each planned segment. The seafloor, the shells and the minerals keep their own colors.
+Everything else is **only tested**, and that includes the whole screen. No proof says that the page asks the right rule at the right time, saves its answer or shows it. For that, the tests play the page by pointer and by keys, and read back its words, figures and drawings. No test listens to the sound.
 
-## The rules
+Two things are checked as the page runs. A save's tiles and seafloor number are checked as they're read. The indexes and sums that the compiler couldn't prove safe are checked as they're used, and one that failed would end that event or blank that view.
 
-- Each of the 36 tiles has a mineral, which is a *crawl* of one tile or a *leap* of two, in one of six headings.
-- A whorl is six segments. The one that lies a whorl beneath the lip is *marked*, and so are its two neighbors. A snail moves by one of those three. It can't land on the vent, on its rival or past the edge, though a leap passes over anything.
-- A snail with no such move rests, and no other snail may.
-- After a move or a rest it grazes, and the tile's mineral joins its lip. The tile regrows, with its heading turned one step clockwise.
-- Each turn that ends beside the vent scores one. The higher score after 20 turns each wins, and equal scores tie.
+## The game
 
-A plan treats the rival as an obstacle only to its first step, and only if the rival can't leave before then. So when the snail to move must rest, its tile is barred to the other's next move, in that snail's panel and plan and in the look back, and when it can leave, its tile is open.
+The seafloor has 36 tiles round the vent. Each has a mineral, which is a *crawl* or a *leap* in one of six headings. A shell is a spiral of segments, each holding one mineral, and its growing end is the *lip*. Six segments make a *whorl*. The segment that lies a whorl beneath the lip is *marked*, and so are its two neighbors.
 
-After each reply, a plan is cut at the first step that can no longer be taken. Every window then says so, even after a reload, until the player plans, moves or picks a skill. A step onto the tile of a rival that must rest is dropped from view at once, and reported when the rival has rested, unless the player has planned anew by then. While there's a plan, the tiles that it grazes show what will have regrown, and the page says so.
+These rules are proved:
 
-## Learning from a finished game
-
-**Turning points.** A move's *cost* is how much worse the Ancient judges it than the move that it would have made there, in warm turns. A finished game lists each person's costliest moves that cost 0.5 or more: three at most, costliest first, and the earlier first on a tie. The computer's moves aren't listed. Whenever the look back is just before a turning point, it marks the tile taken and the better one, and gives each one's meal.
-
-**What the shell remembered.** The look back explains the move just made, and at the end that's the last move. A segment gave a move if it was marked on that turn and led to that tile, so several may have, and none gives a rest. The move's own meal was used on the turns whose moves it gave. If there are none, it was never used, or else it was grazed after turn 15 and was too late to come round.
-
-**A try.** Wherever a person is to move in the look back, **Try again from here** begins a try, with the same seafloor, opponent and moves so far, and no plans. It's played, saved and shared among tabs like any game, and the *first game* is kept with it.
-
-- A finished try shows the first game's score beside its own. A try that's begun from it replaces it, and keeps the same first game.
-- **Back to the first game** drops the try, and asks first if it's unfinished. The question is withdrawn if another tab changes the game meanwhile.
-- A new game or Retry drops both, once the player has agreed.
-- A tab that hasn't heard of a newer save can't begin or leave a try. It shows the saved game instead.
-- A version of the page from before tries reads a try as a plain game, and drops the first game if it saves a move.
-
-## The opponent
-
-It judges a shell by the best path that its segments allow, as if the rival weren't there. A mineral counts only on the turns when it will be marked, from wherever the snail can be by then, and each turn of waiting takes off a tenth of a warm turn. The Hatchling judges the position after its own move, the Forager after your reply, and the Ancient after four turns each. The first two also misjudge each move on purpose, the Hatchling by up to 2.2 warm turns and the Forager by up to 0.3. A first visit meets the Hatchling. The figures under Steel's shell are what each meal alone would add. Its choice also counts the tile, and your shell.
-
-**Changing its skill.** In an unfinished game against the computer, the skill's name in Steel's panel opens a list of all three. A pick is saved at once, without asking, and every tab shows it. It makes no move, and leaves the position, the scores and the plan alone.
-
-- Each of Steel's moves is the choice of the skill that's on show when it moves. If it's thinking when the skill changes, it starts its pause again.
-- A game's opponent is the skill that was picked last. That's the one that the ending and the whole look back name, that Retry and a try use, and that New game opens with.
-- The figures for a move that Steel has already made keep their values, and the meal that it took comes first.
-- A pick in a try is for that try. The first game keeps its own opponent, since a try never changes it.
-- A tab that hasn't heard of a newer save can't change the skill. It shows the saved game instead.
-- The game's keys do nothing while the list is open. On a small screen the list can cover Go, so for half a second after a pick, the rest of the game ignores the pointer.
-- A version of the page from before this choice gives a try's first game the try's skill, if it saves.
-
-## What's proved
-
-These hold for every position. The claims are in site/src/rules, apart from a few in app.stet and current.stet. They share three limits:
-
-- **They're about the rules, and not the screen.** That the page asks the right rule at the right time, saves its answer and shows it, is only tested.
-- **They trust the browser to keep a save.** A browser that crashes can lose the last minute of play. If two tabs save within a few milliseconds, one change can be lost. If storage is full, the page says so and plays on without saving.
-- They take Stet's own libraries as given, and say nothing of how long anything takes.
-
-**The game**
-
-- **A shell only grows at its lip.** Each turn adds exactly the mineral that lay on the tile, after all the older segments, and leaves the rival's shell alone.
-- **Moves come exactly from the marked segments.** A move is accepted just when a marked segment leads to that free tile, or it's a rest by a blocked snail, and the game isn't over. A crawl leads one tile along its heading and a leap two, unless that's the vent or past the edge. A refused move changes nothing.
-- **A blocked snail can always rest,** so there's a move in every game that isn't over.
+- The snails take turns, 20 each, and Brass goes first.
+- A snail's moves come exactly from its marked segments. A crawl leads one tile along its heading, and a leap leads two, over anything between. A snail can't land on the vent, on its rival or past the edge. A refused move changes nothing.
+- A snail with no such move is *blocked*. It can always *rest*, which is to spend the turn where it is, and no other snail may.
+- After a move or a rest, the snail grazes. The tile's mineral, its *meal*, joins the lip, and nothing else ever changes a shell. That tile regrows with its heading turned one step clockwise, and no other tile changes.
 - A meal is marked on exactly the fifth, sixth and seventh turns after it's grazed.
-- The snails never share a tile, and they take turns, 20 each. Grazing regrows that tile, turned one step clockwise, and changes no other.
-- A snail starts with no score, and scores just when its turn ends next to the vent. The winner is the one with the higher score.
+- A snail starts with no score, and scores one for each *warm turn*, which is a turn that ends beside the vent. The higher score wins, and equal scores tie.
 
-**The game in progress**
+The names of the tiles and movements are only tested. So is the dealing of a seafloor and the first shells, in which the same number always gives the same start.
 
-- The position is always the one that the moves so far lead to, and each of those is legal. Play only ever adds one legal move at the end.
-- Against the computer, a person can't move for Steel, and the computer moves for nobody else. Its move is the first choice of the game's present skill.
+## Plans
+
+A *plan* is a route of up to eight steps that you haven't taken yet. Pick a glowing tile to add a step, and press **Go** to take the first one. The shell grows along with the route, and **The turns ahead** shows what each turn will offer.
+
+These rules are proved:
+
+- A plan starts from the game as it is, and its steps move, graze and regrow as real turns do. The first steps that the snail to move can plan are exactly its moves.
+- The rival is an obstacle only to a plan's first step, and only if it can't leave before then. So if the snail to move must rest, the waiting snail is offered exactly the moves that it will have after that rest.
+- A route is kept up to its first step that can't be taken. A move that takes a step off the waiting snail's plan is always found to have *cut* it, and one that leaves the route whole never is.
+- **Suggest** keeps the planned steps, and fills the plan with steps that can be taken. No other way to fill it has more warm turns, if the rival neither gets in the way nor grazes a tile on the route first.
+
+These are only tested:
+
+- Of equally warm routes, Suggest takes the one that leaves the best shell.
+- If a plan has only one step, a second pick of its tile takes it. The advice says to pick a tile again only when that would make a move. If the step ends blocked, it also names **Blocked: rest here**, which plans the rest, as the key R does.
+- The waiting snail's panel shows the same obstacle as its plan does, both in play and when you look back at a finished game.
+- Every window reports a cut, even after a reload, until the player plans, moves or changes the computer's skill.
+- A planned step onto the tile of a rival that must rest is dropped from view at once. It's reported as cut when the rival has rested, unless the player has planned anew by then.
+- The tiles that a plan grazes show what will have regrown, and the page says so.
+
+## The computer
+
+The computer plays Steel at one of three *skills*, and a first visit meets the Hatchling.
+
+| Skill | It judges the position after | It may misjudge a move by |
+|-|-|-|
+| Hatchling | its own move | 2.2 warm turns |
+| Forager | your reply | 0.3 warm turns |
+| Ancient | four turns each | nothing |
+
+That table and these rules are proved:
+
+- It values a mineral by when it will become playable. A shell's *worth* is that of the best path that its segments allow, as if the rival weren't there. A segment counts only on the turns when it's marked, from wherever the snail can be by then, and a warm turn loses a tenth for each turn of waiting.
+- A move's *merit* is the lead in score and in the shells' worth, after best play for as far as that skill looks, plus the misjudgment. The shortcuts in its search change no merit, and in a finished game it counts itself ahead just when it has won.
+- It weighs every legal move and no other, and makes one with the most merit at the game's present skill. So by that measure, its choice is never worse than another move by more than it may misjudge. It always comes to a decision, unless it runs out of stack or memory.
+- A person can't move for it, and it moves for nobody but Steel.
+- The figures for its last move, which go under Steel's shell, cover just the moves that it had, with the one that it made first. They're the same at every skill. Each is what that meal alone adds to the shell's worth, which is from 0 to 1.5 warm turns, and 0 if the meal would come round after the last turn.
+- The skill can be changed only in an unfinished game against the computer. That makes no move, and leaves the position exactly as it was.
+
+These are only tested:
+
+- Each skill wins most of 20 games against the one below, and the first two really do misjudge.
+- The skill's name in Steel's panel opens a list of all three. A pick takes effect without a question, and leaves the plan alone. If Steel is thinking, it starts again. The game's keys do nothing while the list is open.
+- A game's opponent is the skill that was picked last. A finished game names that one throughout, **Retry this seafloor** uses it, and **New game** opens with it.
+
+## Looking back
+
+Once a game is finished, you can look back through its positions. A move's *cost* is how much worse the Ancient judges it than the move that it would have made there, in warm turns. A person's *turning points* are their costliest moves.
+
+These rules are proved:
+
+- A person has at most three turning points, each of which cost 0.5 or more. The costliest comes first, or the earlier on a tie, and such a move is left out only if three come before it. None is found for the computer, or in an unfinished game.
+- A turning point's cost is right. Its better move was legal, is the Ancient's own choice, and isn't the move that was made.
+- A segment is found to have *given* a move just when it was marked on that turn and led to that tile. Every move has one or more, and a rest has none. The segment that's named for a turn holds what was grazed on that turn.
+- A meal is found to be *used* on just the turns whose moves it gave, and *too late* to come round just when it was grazed after turn 15. Any other meal was never used.
+
+These are only tested:
+
+- The page says what gave the move just made, and what came of its meal. At the end, that's the last move.
+- Just before a turning point, it marks the tile taken and the better one, and gives each one's meal.
+- A cost is a whole number of tenths, so one decimal shows it exactly.
+
+## Trying again
+
+In the look back, **Try again from here** begins a *try*, which is a second game that goes on from that position. It's played like any game, and the finished game is kept with it as its *first game*.
+
+These rules are proved:
+
+- A try is offered just where a person was to move in a finished game. It begins exactly as the game stood, with the same seafloor, opponent and moves so far.
+- A try never changes its first game. Moving, changing the skill and replacing a finished try with another all keep the same first game, with its own opponent.
+- Leaving a try drops it, and gives back the first game, finished.
+
+These are only tested:
+
+- A try begins with no plans, and when it's finished it shows the first game's score beside its own.
+- **Back to the first game** leaves the try, and asks first if it's unfinished.
+
+## Saving and starting afresh
+
+There's one game at a time, apart from a try's first game, and it's kept in the browser. A tab is *stale* if it hasn't heard of a newer save.
+
+These rules are proved:
+
+- The position is always the one that the moves so far lead to, and play only ever adds one legal move at the end.
 - A saved game opens as the same game. A save with an illegal move is refused, and so is a try whose first game is illegal or unfinished.
-- **Saving a move never loses a saved turn.** A move is saved over a legal save just when it's the next move of that very game. The only other things that save a game are changing the skill, beginning or leaving a try, and starting afresh.
-- **A new game never replaces an unfinished game's moves, or a try's first game, unless the player gave up that very game.** The page gives one up only after a yes to a question. With nothing of that kind to lose, a new game needs no yes.
+- Saving a move never loses a saved turn. A move is saved over a legal save just when it's the next move of that very game, so one that was chosen at an old skill is refused.
+- A stale tab can't change the skill, begin a try or leave one, and its attempt changes nothing. A tab with the latest save can, wherever the rules above allow it.
+- A new game never replaces an unfinished game's moves, or a try's first game, unless the player gave up that very game. The page gives one up only after a yes to a question. With nothing of that kind to lose, a new game needs no yes.
+- Nothing saves a game but the rules for a move, a change of skill, beginning or leaving a try, and a new game.
 
-**Changing the skill**
+These are only tested:
 
-- **It never makes a move.** What it saves opens in exactly the same position, with the same moves, against the skill that was picked. A pick is accepted just when the game is unfinished and against the computer, and the tab has the latest save. Otherwise it changes nothing.
-- **Steel moves at the skill that the game has then.** Once another skill has been saved, a move that was chosen at the old one is refused.
-- The figures for Steel's last move cover just the moves that it had, and are the same at every skill. The move that it made comes first.
+- The game and the plans are saved at every change, and every tab shows them. A stale tab that tries to change the game shows the saved one instead, and any question that it asks is about that one.
+- A save that's damaged or refused gives a new game.
+- The question that **Start** and **Retry** ask says what would be lost. A yes gives up the game on show, and in a try it drops both games.
+- Enter and Escape both decline a question, and a double click doesn't agree to one. Declining keeps the game and the plans, and goes back to them. A question is withdrawn if another tab changes the game.
 
-**A try**
+## Presses and the screen
 
-- **It begins exactly as the game stood,** with the same seafloor, opponent and moves so far. It's offered just where a person was to move in a finished game. Its shells only grow at the lip, as in any game.
-- **It never changes the first game.** Beginning a try, beginning another from it, changing the skill and saving a move all keep the same first game, with its own opponent, and leaving gives that game back, finished.
-- Beginning or leaving is accepted only if the tab has the latest save, and otherwise changes nothing. Beginning never writes over an unfinished game.
+These rules are only tested. The pauses are there so that a double click does only what was meant.
 
-**Looking back**
-
-- **A turning point's better move was legal, and its cost is right.** It's the Ancient's own choice, it isn't the move that was made, and the cost is how much worse the Ancient judges the move that was made.
-- **No costlier move by that person is left out.** They're in the order that's given above, and a move that cost 0.5 or more is missing only if three come before it. None is found for the computer, or in an unfinished game.
-- **A segment is found to give a move just when it was marked on that turn and led to that tile.** Every move has one, and a rest has none. The segment that's named for a turn holds what was grazed on that turn.
-- A meal is found to be used on just the turns whose moves it gave, and too late just when it was grazed after turn 15.
-
-**The opponent**
-
-- **It values a mineral by when it will become playable.** A shell's worth is that of its best path, as if the rival weren't there. A segment is of use only on its three turns, and a warm turn loses a tenth for each turn of waiting.
-- **That worth is part of what picks its move, at every skill.** A move's *merit* is the lead in score and in the shells' worth, after best play for as far as that skill looks, plus the misjudgment. It weighs every legal move and no other, and picks one with the most merit. The shortcuts in its search change no merit.
-- So by that measure, its choice is never worse than another move by more than it may misjudge, and the Ancient's is never worse at all. In a finished game, it counts itself ahead just when it has won.
-- The figure that it gives for a meal is what that meal adds to the shell's worth. That's from 0 to 1.5 warm turns, and 0 if the meal would come round after the last turn.
-- It always comes to a decision, unless it runs out of stack or memory.
-
-**Plans**
-
-- A plan starts from the game as it is, and its steps move, graze and regrow by the rules above. The rival is an obstacle only to a first step, and the steps that the mover can plan first are exactly its moves.
-- **The waiting snail is never offered a next move onto the tile of a rival that can't leave it.** If the mover must rest, the other's first steps are exactly the moves that it will then have. If the mover can leave, it's no obstacle.
-- A route is kept up to its first step that can't be taken. A move that takes a step off the waiting snail's plan is always found to have cut it, and one that leaves the route whole never is.
-- Suggest keeps the steps that were planned, and fills the plan with steps that it allows. No other way to fill it has more steps that would score, if the rival neither gets in the way nor grazes a tile on the route first.
-
-## What's only tested
-
-- That each skill wins most of 20 games against the one below, and that the first two really do misjudge.
-- Which of several equally warm routes Suggest takes, against trying them all in five positions.
-- How a seafloor and the first shells are dealt, and that a number keeps giving the same start.
-- The names of the tiles and the movements.
-- That the page saves every move and plan, that every tab follows it, and that a damaged or illegal save gives a new game.
-- That the page hands the rules the rival, the seafloor and the tile that were picked, asks the computer for its reply, and cuts a plan after each move. That every window reports a cut, whichever one made the move, and none does if nothing was cut.
-- That the advice says to pick a tile again just when that would make a move, in plans that lead up to a rest or through one.
-- That Steel's panel names the skill that it plays at, and that changing the skill leaves the plan alone.
-- That a cost is a whole number of tenths, so that one decimal shows it exactly.
-- That a try starts with no plans, that leaving an unfinished one asks first, and that a new game or Retry drops both games.
-- That the question before a new game says what would be lost, that a yes gives up the game that's on show, and that another tab's change withdraws the question. A third Enter or a double click doesn't agree to it.
-- That a route's numbers are clear of each other and of the tiles' names, and that the page fits 1280 by 620, with the turn labels round its shells at 10 pixels or more.
-- That under Chromium's light and dark high-contrast themes, at 1280 by 800, every word on eleven screens has a contrast of 4.5 or more, and the planned segment, the open turn, Steel's meal and the picked turning point each stand out. test/high_contrast.mjs measures that in pictures of the built page.
-- That a held key acts once, and that for half a second after a person's move or the game's last, Go, Retry and Play another do nothing. For as long after a try is begun or left, the game ignores the pointer.
-- Everything that the page shows. Page tests play it by pointer and by keys, and read back the scores, the shells, the timeline, the opponent's figures, the result, the chart, the turning points and each move's explanation. They read each gem's movement off its drawing, on the tiles and in the shells. No test listens to the sound.
-
-## What's checked as it runs
-
-- A saved game's tiles and seafloor number, and a saved plan's tiles, as they're read.
-- The indexes and sums that the compiler couldn't prove safe, mostly in the views and in dealing. One that failed would end that event, or blank that view.
+- A held key acts once.
+- For half a second after a person's move or the game's last, no step can be taken, and **Retry** and **Play another** do nothing.
+- For half a second after a try is begun or left, the game ignores the pointer.
+- On a small screen the list of skills can cover Go. So for half a second after a pick there, the rest of the game ignores the pointer.
+- A route's numbers are clear of each other and of the tiles' names. The page fits 1280 by 620, with the turn labels round its shells at 10 pixels or more.
+- Under a light or a dark high-contrast theme, words and the chart take the theme's colors, while the seafloor, the shells and the minerals keep their own. A thick ring marks each planned segment, and the open turn, Steel's meal and the picked turning point stand out too. Those marks, and a contrast of 4.5 or more for every word, are measured in pictures of eleven screens at 1280 by 800.
 
 ## Limits
 
+- Stet's pages are experimental, and this one has only been tried in Chromium.
+- A browser that crashes can lose the last minute of play.
+- If two tabs save within a few milliseconds, one change can be lost.
+- If storage is full, the page says so and plays on without saving.
+- If storage is forbidden, the notice covers Go on a phone until it's dismissed.
+- A version of the page from before tries reads a try as a plain game, and drops the first game if it saves a move.
+- A version from before the skill could be changed gives a try's first game the try's skill, if it saves.
 - The half-second pause holds only in the window that made the move.
 - A second tap about half a second after a dialog opens or closes acts on what's then under it, even "Drop both".
 - Turning points wait for a worker's script that stalls.
 - The letter keys don't work on a Russian layout.
-- If storage is forbidden, the notice covers Go on a phone until it's dismissed.
 - The turn labels round a shell are about 8 pixels on a phone or a tablet.
 
 ## The code
 
 | In site/src | What it has |
 |-|-|
-| rules/ | The game, plans, the opponent, turning points (hindsight) and what gave each move (memory), as plain values with their claims |
-| current.stet | The game in progress, and saving |
-| routes.stet | Each side's planned route, and saving it |
-| session.stet | Planning, the computer's pause and skill, looking back and tries |
+| rules/ | The game, plans, the opponent, what may replace a save (saves), turning points (hindsight) and what gave each move (memory), as plain values with their claims |
+| current.stet, routes.stet | The saved game, and each side's saved route |
+| session.stet | The position on show, in play or in the look back |
+| planning.stet, turns.stet | The plan on show, and taking a turn, by a person or by the computer |
+| starting.stet, tries.stet, questions.stet | New games, tries, and what the page asks before it drops either |
+| pauses.stet | What each half-second pause holds off |
 | review.stet | A finished game's turning points, which a worker finds, and the move that's explained |
 | keys.stet, sound.stet | The keyboard, and the notes that minerals ring |
-| views/ | The drawings and controls, each with its style sheet |
+| app.stet, views/ | The page, and its drawings and controls with their style sheets |
+| games.tests, page.tests | The games and the helpers that the tests share |
 
-A page test can't force colors, so test/ has a script for that, and chromium.mjs, which it drives the browser with.
+A page test can't force colors, so test/high_contrast.mjs checks those in the built page, and drives the browser with test/chromium.mjs.
 
 The page uses Stet's look, icons, dialog, menus, shortcuts and tooltips. It leaves out extra/undo, because a move can't be taken back, and toasts, because its notices belong in the line above the seafloor. It leaves out extra/data_table too, since the timeline and the turning points are rows of buttons, with nothing to sort or filter. Stet has no part for charts here, so the closing one is drawn by hand.
