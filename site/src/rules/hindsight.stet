@@ -67,7 +67,11 @@ pub fn turning_points(record: Record, side: Side) -> List<Judgment> {
   claim every point in result { point.better != point.taken }
 
   if record.moves.size != move_count or not record.is_person(side) { return [] }
-  costliest(List.filled_by(turn_count, i => judge(record, number_of(side, i + 1))))
+  judgments = List.filled_by(turn_count, i => judge(record, number_of(side, i + 1)))
+
+  // Each is of a different move, so no two tie for a place.
+  prove every i, judgment in judgments { judgment.moves_before == 2 * i + Int(side) }
+  costliest(judgments)
 }
 
 fn judge(record: Record, moves_before: Size) -> Judgment {
